@@ -1,0 +1,21 @@
+# Notes
+
+## Open questions for the owner
+1. **How much should each derating take?** SPEC.md gives no figures, so the library uses planning figures for lead-acid cells. End of life leaves 80% of the runtime, which is the usual replacement point. Each °C below 25 takes 1.2%, each °C above takes 1%, and each month of age takes 0.3%. The last three are the programmer's choice and come from no maker's data, so have a battery engineer confirm them before anyone sizes a string.
+2. **Should age and end of life both count?** SPEC.md lists both, so they're multiplied, and an old string is derated for wear twice. That errs on the short side.
+3. **Should nameplate mode skip temperature and age too?** SPEC.md says that it skips the end-of-life derating, so it skips only that. At 25 °C and 0 months it gives the datasheet's own figures.
+4. **Is a straight line between two rows good enough?** SPEC.md doesn't name a curve, so it's a straight line. A real discharge curve sags below that line, so rows that are far apart overstate the runtime between them.
+5. **What should a load outside the table get?** It's refused, whether it's too light or too heavy, since any answer would be a guess.
+
+## Rules that must always hold
+1. More load never gives me more runtime.
+2. A room that's further from 25 °C, hotter or colder, never gives me more runtime.
+3. My table is refused unless its loads strictly increase and its runtimes never increase, and I'm told the first bad row.
+4. A load inside my table is answered from the two rows that bracket it.
+5. My derated runtime is never above the nameplate runtime.
+6. I never get a nameplate figure unmarked, or in a program whose policy bans it.
+7. Shedding load is never said to cost me runtime, and what it's said to buy is the slope of the runtime that I was given.
+
+## Other rules
+- A table of one row is accepted, and answers only that row's load.
+- The temperature and age deratings each stop at 100%, so the runtime is 0 from about -58.4 °C down, from 125 °C up, and from about 334 months on.
