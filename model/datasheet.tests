@@ -1,0 +1,43 @@
+fn rows_of(pairs: [(F64, F64)]) -> List<Row> {
+  pairs.map(((watts, minutes)) => Row { watts, minutes })
+}
+
+test "rising loads with runtimes that fall or stay level are accepted" {
+  rows = rows_of([(500.0, 60.0), (1000.0, 24.0), (1100.0, 24.0), (2000.0, 0.0)])
+  expect Datasheet.new(rows).rows == rows
+  expect Datasheet.new(rows[..1]).rows == rows[..1]
+}
+
+test "an empty table is refused" { expect Datasheet.new([]) fails :no_rows }
+
+test "a load that repeats or falls is refused" {
+  rows = rows_of([(500.0, 60.0), (1000.0, 24.0), (each(1000.0, 999.0), 9.0)])
+  expect Datasheet.new(rows) fails :bad_row(3, :load_not_rising)
+}
+
+test "only the first bad row is named" {
+  rows = rows_of([(500.0, 60.0), (1000.0, 61.0), (900.0, 9.0), (-1.0, 5.0)])
+  expect Datasheet.new(rows) fails :bad_row(2, :runtime_rising)
+}
+
+test "a row has to hold a real load" {
+  watts = each(0.0, -1.0, F64.infinity(), 0.0 / 0.0)
+  expect Datasheet.new(rows_of([(watts, 60.0)])) fails :bad_row(1, :invalid_load)
+  expect Datasheet.new(rows_of([(1.0, 90.0), (watts, 60.0)])) fails :bad_row(2, :invalid_load)
+}
+
+test "a row has to hold a real runtime" {
+  minutes = each(-1.0, F64.infinity(), 0.0 / 0.0)
+  expect Datasheet.new(rows_of([(1.0, minutes)])) fails :bad_row(1, :invalid_runtime)
+  expect Datasheet.new(rows_of([(1.0, 9.0), (2.0, minutes)])) fails :bad_row(2, :invalid_runtime)
+}
+
+test "a slope that overflows is refused" {
+  expect Datasheet.new(rows_of([(1e-300, 1e300), (2e-300, 0.0)])) fails :bad_row(2, :too_steep)
+}
+
+test "a refusal says which row, and why" {
+  expect "{TableError.bad_row(2, :runtime_rising)}"
+    == "row 2 of the runtime table is refused: its runtime is above the previous row's"
+  expect "{TableError.no_rows}" == "the runtime table has no rows"
+}
