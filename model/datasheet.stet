@@ -1,4 +1,7 @@
-// The maker's runtime table, and the checks that it has to pass.
+// The maker's runtime table: the checks that it has to pass, and how to read between its rows.
+//
+// What reads an underated runtime is a function here and not a method, since the package's users
+// can call a Datasheet's methods, and would have a way around a ban on nameplate mode.
 
 // A new string at 25 °C carries a load of `watts` for `minutes`.
 pub data Row { watts: F64, minutes: F64 }
@@ -6,6 +9,7 @@ pub data Row { watts: F64, minutes: F64 }
 // A runtime table that has passed every check.
 pub type Datasheet { rows: List<Row> }
   claim @rows.size > 0 and every i in 0..@rows.size { is_good_row(@rows, i) }
+  claim is_ordered(@rows)
 
 // Rows are numbered from 1, as a reader of the datasheet counts them.
 pub type TableError = no_rows | bad_row(Int, RowFault)
@@ -43,6 +47,7 @@ pub fn Datasheet.new(rows: [Row]) -> Datasheet fails TableError {
     if fault_in(rows[i], rows.get(i - 1)) is some(fault) { fail :bad_row(i + 1, fault) }
   }
 
+  proof good_rows_are_ordered(rows)
   Datasheet { rows }
 }
 
@@ -54,6 +59,59 @@ fn fault_in(row: Row, previous: Row?) -> RowFault? {
   if row.minutes > lighter.minutes { return :runtime_rising }
   if not minutes_per_watt(lighter, row).is_finite() { return :too_steep }
   none
+}
+
+pub fn Datasheet.lightest_watts(self) -> F64 { @rows[0].watts }
+pub fn Datasheet.heaviest_watts(self) -> F64 { @rows[@rows.size - 1].watts }
+
+// Whether a load is inside the table, counting both of its ends.
+pub fn Datasheet.covers(self, watts: F64) -> Bool {
+  @lightest_watts() <= watts <= @heaviest_watts()
+}
+
+// The runtime of a new string at 25 °C.
+pub fn minutes_at(sheet: Datasheet, watts: F64) -> F64 {
+  require sheet.covers(watts)
+
+  claim 0.0 <= result < F64.infinity()
+  claim every row in sheet.rows {
+    (if row.watts <= watts { result <= row.minutes })
+      and (if row.watts >= watts { result >= row.minutes })
+  }
+
+  claim every i in 1..sheet.rows.size {
+    if sheet.rows[i - 1].watts < watts <= sheet.rows[i].watts {
+      result == interpolated(sheet.rows[i - 1], sheet.rows[i], watts)
+    }
+  }
+
+  (lighter, heavier) = bracket(sheet, watts) else return sheet.rows[0].minutes
+  interpolate(lighter, heavier, watts)
+}
+
+// Finds the rows on either side of a load. A load that's on a row is paired with the row before, so
+// the table's lightest load has no pair.
+fn bracket(sheet: Datasheet, watts: F64) -> (Row, Row)? {
+  require sheet.covers(watts)
+
+  i = sheet.rows.partition_point(row => row.watts < watts)
+  if i == 0 { none } else { (sheet.rows[i - 1], sheet.rows[i]) }
+}
+
+fn interpolate(lighter: Row, heavier: Row, watts: F64) -> F64 {
+  proved require is_measurement(lighter), is_measurement(heavier), may_follow(lighter, heavier)
+  proved require lighter.watts < watts <= heavier.watts
+
+  claim heavier.minutes <= result <= lighter.minutes
+  claim if watts == heavier.watts { result == heavier.minutes }
+  claim result == interpolated(lighter, heavier, watts)
+
+  // Rounding can lift the line a hair above the lighter row, and runtime would then rise with load.
+  min(line_through(lighter, heavier, watts), lighter.minutes)
+}
+
+fn line_through(lighter: Row, heavier: Row, watts: F64) -> F64 {
+  heavier.minutes + minutes_per_watt(lighter, heavier) * (heavier.watts - watts)
 }
 
 fn minutes_per_watt(lighter: Row, heavier: Row) -> F64 {
@@ -72,4 +130,49 @@ spec fn may_follow(first: Row, second: Row) -> Bool {
   first.watts < second.watts
     and first.minutes >= second.minutes
     and ((first.minutes - second.minutes) / (second.watts - first.watts)).is_finite()
+}
+
+spec fn is_ordered(rows: [Row]) -> Bool {
+  every j in 0..rows.size {
+    every i in 0..j {
+      rows[i].watts < rows[j].watts and rows[i].minutes >= rows[j].minutes
+    }
+  }
+}
+
+proof fn good_rows_are_ordered(rows: [Row]) {
+  require every i in 0..rows.size { is_good_row(rows, i) }
+
+  claim is_ordered(rows)
+
+  if rows.size > 1 {
+    good_rows_are_ordered(rows[..rows.size - 1])
+    prove is_good_row(rows, rows.size - 1)
+  }
+}
+
+spec fn interpolated(first: Row, second: Row, watts: F64) -> F64 {
+  slope = (first.minutes - second.minutes) / (second.watts - first.watts)
+  min(second.minutes + slope * (second.watts - watts), first.minutes)
+}
+
+pub proof fn minutes_fall_with_load(sheet: Datasheet, lighter: F64, heavier: F64) {
+  require sheet.covers(lighter), sheet.covers(heavier), lighter <= heavier
+
+  claim minutes_at(sheet, heavier) <= minutes_at(sheet, lighter)
+
+  // Either a row lies between the two loads, or they're on the same line.
+  i = sheet.rows.partition_point(row => row.watts < lighter)
+  if heavier < sheet.rows[i].watts and i > 0 {
+    line_falls(sheet.rows[i - 1], sheet.rows[i], lighter, heavier)
+  } else {
+    prove minutes_at(sheet, heavier) <= sheet.rows[i].minutes <= minutes_at(sheet, lighter)
+  }
+}
+
+proof fn line_falls(first: Row, second: Row, lighter: F64, heavier: F64) {
+  require is_measurement(first), is_measurement(second), may_follow(first, second)
+  require first.watts < lighter <= heavier <= second.watts
+
+  claim interpolated(first, second, heavier) <= interpolated(first, second, lighter)
 }

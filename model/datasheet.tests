@@ -41,3 +41,31 @@ test "a refusal says which row, and why" {
     == "row 2 of the runtime table is refused: its runtime is above the previous row's"
   expect "{TableError.no_rows}" == "the runtime table has no rows"
 }
+
+fn sample() -> Datasheet {
+  Datasheet.new(rows_of([(500.0, 60.0), (1000.0, 28.75), (1100.0, 28.75), (2100.0, 13.125)]))
+}
+
+test "a table covers the loads from its first row to its last" {
+  expect sample().covers(each(500.0, 777.0, 2100.0))
+  expect not sample().covers(each(499.99, 2100.01, 0.0 / 0.0))
+}
+
+test "a load on a row gets that row's runtime" {
+  for row in sample().rows { expect minutes_at(sample(), row.watts) == row.minutes }
+  expect minutes_at(Datasheet.new(rows_of([(500.0, 60.0)])), 500.0) == 60.0
+}
+
+test "a load between rows is read from the pair around it" {
+  expect minutes_at(sample(), 600.0) == 53.75
+  expect minutes_at(sample(), 1050.0) == 28.75
+  expect minutes_at(sample(), 1600.0) == 20.9375
+}
+
+test "rounding doesn't lift the runtime just past a row" {
+  lighter = Row { watts: 100.0, minutes: 60.0 }
+  heavier = Row { watts: 500.0, minutes: 4.0 }
+  just_past = F64.from_bits(lighter.watts.bits() + 1)
+  expect line_through(lighter, heavier, just_past) > lighter.minutes
+  expect minutes_at(Datasheet.new([lighter, heavier]), just_past) == lighter.minutes
+}
