@@ -1,7 +1,7 @@
 # Notes
 
 ## Open questions for the owner
-1. **How much should each derating take?** SPEC.md gives no figures, so the library uses planning figures for lead-acid cells. End of life leaves 80% of the runtime, which is the usual replacement point. Each °C below 25 takes 1.2%, each °C above takes 1%, and each month of age takes 0.3%. The last three are the programmer's choice and come from no maker's data, so have a battery engineer confirm them before anyone sizes a string.
+1. **How much should each derating take?** SPEC.md gives no figures, so the library uses planning figures for lead-acid cells. End of life leaves 80% of the runtime, which is the usual replacement point. Each °C away from 25, in either direction, takes 1.2%, and each month of age takes 0.3%. The last two are the programmer's choice and come from no maker's data, so have a battery engineer confirm them before anyone sizes a string.
 2. **Should age and end of life both count?** SPEC.md lists both, so they're multiplied, and an old string is derated for wear twice. That errs on the short side.
 3. **Should nameplate mode skip temperature and age too?** SPEC.md says that it skips the end-of-life derating, so it skips only that. At 25 °C and 0 months it gives the datasheet's own figures.
 4. **Is a straight line between two rows good enough?** SPEC.md doesn't name a curve, so it's a straight line. A real discharge curve sags below that line, so rows that are far apart overstate the runtime between them.
@@ -18,4 +18,4 @@
 
 ## Other rules
 - A table of one row is accepted, and answers only that row's load.
-- The temperature and age deratings each stop at 100%, so the runtime is 0 from about -58.4 °C down, from 125 °C up, and from about 334 months on.
+- The temperature and age deratings each stop at 100%, so the runtime is 0 below about -58.3 °C, above about 108.3 °C, and after about 333 months.

@@ -1,0 +1,20 @@
+fn is_near(a: F64, b: F64) -> Bool { (a - b).abs() < 1e-12 }
+
+test "each degree from 25 °C takes 1.2%, in either direction" {
+  expect temperature_share(25.0) == 1.0
+  expect is_near(temperature_share(each(15.0, 35.0)), 0.88)
+  expect is_near(temperature_share(each(0.0, 50.0)), 0.7)
+}
+
+test "each month takes 0.3%" {
+  expect age_share(0.0) == 1.0
+  expect is_near(age_share(0.5), 0.9985)
+  expect is_near(age_share(60.0), 0.82)
+}
+
+test "a share runs out, and never goes below zero" {
+  expect temperature_share(each(-58.3, 108.3)) > 0.0
+  expect temperature_share(each(-58.4, -273.15, 108.4, F64.max_value())) == 0.0
+  expect age_share(333.0) > 0.0
+  expect age_share(each(334.0, F64.max_value())) == 0.0
+}
