@@ -31,7 +31,12 @@ pub ConditionsError is Shown {
   }
 }
 
-pub type Runtime { pub readonly minutes: F64 }
+pub type Runtime {
+  pub readonly minutes: F64,
+  // The minutes that each watt of shed load buys back, derated as `minutes` is. The rate holds down
+  // to the table's next lighter row. It's none at the lightest row, where the table runs out.
+  pub readonly minutes_per_watt_shed: F64?,
+}
 
 // Returns how long the string will carry its load, derated for end of life, temperature and age.
 pub fn runtime(sheet: Datasheet, conditions: Conditions) -> Runtime fails ConditionsError {
@@ -40,8 +45,19 @@ pub fn runtime(sheet: Datasheet, conditions: Conditions) -> Runtime fails Condit
     result.minutes == datasheet.minutes_at(sheet, conditions.watts) * share_for(conditions)
   }
 
+  claim if succeeds {
+    match result.minutes_per_watt_shed {
+      some(gain) => 0.0 <= gain < F64.infinity() and conditions.watts > sheet.lightest_watts()
+      none => conditions.watts == sheet.lightest_watts()
+    }
+  }
+
   check_conditions(sheet, conditions)
-  Runtime { minutes: datasheet.minutes_at(sheet, conditions.watts) * share_for(conditions) }
+  share = share_for(conditions)
+  Runtime {
+    minutes: datasheet.minutes_at(sheet, conditions.watts) * share,
+    minutes_per_watt_shed: datasheet.gain_at(sheet, conditions.watts).map(gain => gain * share),
+  }
 }
 
 internal fn share_for(conditions: Conditions) -> F64 {

@@ -47,3 +47,32 @@ test "an impossible age is refused" {
   months = each(-0.01, F64.infinity(), 0.0 / 0.0)
   expect runtime(sample(), at(750.0, 25.0, months)) fails :invalid_age
 }
+
+fn gain(conditions: Conditions) -> F64 {
+  runtime(sample(), conditions).minutes_per_watt_shed else panic("there's a lighter row")
+}
+
+test "a shed watt buys the slope between the rows, derated as the runtime is" {
+  expect is_near(gain(at(750.0)), 0.072 * 0.8)
+  expect is_near(gain(at(750.0, 30.0, 24.0)), 0.072 * 0.8 * 0.94 * 0.928)
+}
+
+test "on a row, the gain is the slope toward the lighter row" {
+  expect is_near(gain(at(1000.0)), 0.072 * 0.8)
+  expect is_near(gain(at(2000.0)), 0.02 * 0.8)
+}
+
+test "shedding buys nothing where the table is level, or the string is spent" {
+  expect gain(each(at(1100.0), at(1200.0), at(750.0, 200.0))).to_fixed(3) == "0.000"
+}
+
+test "no gain is known at the table's lightest load" {
+  expect runtime(sample(), at(500.0)).minutes_per_watt_shed is none
+}
+
+test "shedding load buys what was promised" {
+  now = at(each(600.0, 1000.0, 1150.0, 1300.0, 2000.0), each(-5.0, 25.0, 41.5), each(0.0, 48.0))
+  later = Conditions { ..now, watts: now.watts - 100.0 }
+  bought = runtime(sample(), later).minutes - runtime(sample(), now).minutes
+  expect is_near(bought, 100.0 * gain(now))
+}

@@ -3,6 +3,8 @@
 // What reads an underated runtime is a function here and not a method, since the package's users
 // can call a Datasheet's methods, and would have a way around a ban on nameplate mode.
 
+import extra/dual
+
 // A new string at 25 °C carries a load of `watts` for `minutes`.
 pub data Row { watts: F64, minutes: F64 }
 
@@ -89,8 +91,25 @@ pub fn minutes_at(sheet: Datasheet, watts: F64) -> F64 {
   interpolate(lighter, heavier, watts)
 }
 
-// Finds the rows on either side of a load. A load that's on a row is paired with the row before, so
-// the table's lightest load has no pair.
+// How fast `minutes_at` grows as load is shed, in minutes per watt. It's none at the table's
+// lightest load, since nothing is known of lighter ones.
+pub fn gain_at(sheet: Datasheet, watts: F64) -> F64? {
+  require sheet.covers(watts)
+
+  claim (result is none) == (watts == sheet.rows[0].watts)
+  claim if result is some(gain) { 0.0 <= gain < F64.infinity() }
+  claim every i in 1..sheet.rows.size {
+    if sheet.rows[i - 1].watts < watts <= sheet.rows[i].watts {
+      result is some(gain) and gain == slope(sheet.rows[i - 1], sheet.rows[i])
+    }
+  }
+
+  (lighter, heavier) = try bracket(sheet, watts)
+  dual.derivative<F64>(shed => line_through(lighter, heavier, watts - shed), 0.0)
+}
+
+// Finds the rows on either side of a load. A load that's on a row is paired with the row before,
+// which is the way that shedding goes. So the table's lightest load has no pair.
 fn bracket(sheet: Datasheet, watts: F64) -> (Row, Row)? {
   require sheet.covers(watts)
 
@@ -110,7 +129,7 @@ fn interpolate(lighter: Row, heavier: Row, watts: F64) -> F64 {
   min(line_through(lighter, heavier, watts), lighter.minutes)
 }
 
-fn line_through(lighter: Row, heavier: Row, watts: F64) -> F64 {
+fn line_through<T: Float>(lighter: Row, heavier: Row, watts: T) -> T {
   heavier.minutes + minutes_per_watt(lighter, heavier) * (heavier.watts - watts)
 }
 
@@ -129,7 +148,11 @@ spec fn is_measurement(row: Row) -> Bool {
 spec fn may_follow(first: Row, second: Row) -> Bool {
   first.watts < second.watts
     and first.minutes >= second.minutes
-    and ((first.minutes - second.minutes) / (second.watts - first.watts)).is_finite()
+    and slope(first, second).is_finite()
+}
+
+spec fn slope(first: Row, second: Row) -> F64 {
+  (first.minutes - second.minutes) / (second.watts - first.watts)
 }
 
 spec fn is_ordered(rows: [Row]) -> Bool {
@@ -152,8 +175,7 @@ proof fn good_rows_are_ordered(rows: [Row]) {
 }
 
 spec fn interpolated(first: Row, second: Row, watts: F64) -> F64 {
-  slope = (first.minutes - second.minutes) / (second.watts - first.watts)
-  min(second.minutes + slope * (second.watts - watts), first.minutes)
+  min(second.minutes + slope(first, second) * (second.watts - watts), first.minutes)
 }
 
 pub proof fn minutes_fall_with_load(sheet: Datasheet, lighter: F64, heavier: F64) {
