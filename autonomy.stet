@@ -31,7 +31,11 @@ pub ConditionsError is Shown {
   }
 }
 
+// Whether a runtime was derated for end of life.
+pub type Mode = derated | nameplate
+
 pub type Runtime {
+  pub readonly mode: Mode,
   pub readonly minutes: F64,
   // The minutes that each watt of shed load buys back, derated as `minutes` is. The rate holds down
   // to the table's next lighter row. It's none at the lightest row, where the table runs out.
@@ -41,29 +45,41 @@ pub type Runtime {
 // Returns how long the string will carry its load, derated for end of life, temperature and age.
 pub fn runtime(sheet: Datasheet, conditions: Conditions) -> Runtime fails ConditionsError {
   claim succeeds == is_answerable(sheet, conditions)
-  claim if succeeds {
-    result.minutes == datasheet.minutes_at(sheet, conditions.watts) * share_for(conditions)
-  }
+  claim if succeeds { is_answer(result, sheet, conditions, :derated) }
 
-  claim if succeeds {
-    match result.minutes_per_watt_shed {
-      some(gain) => 0.0 <= gain < F64.infinity() and conditions.watts > sheet.lightest_watts()
-      none => conditions.watts == sheet.lightest_watts()
-    }
-  }
+  runtime_in(:derated, sheet, conditions)
+}
+
+// Like `runtime`, but without the end-of-life derating. It's for comparing results with a
+// datasheet, whose own figures it gives at 25 °C and 0 months. A program's limits can ban it.
+pub restricted fn nameplate_runtime(sheet: Datasheet, conditions: Conditions) -> Runtime
+    fails ConditionsError {
+  weakens "The runtime isn't derated for end of life, so a string that's sized by it will fall short."
+
+  claim succeeds == is_answerable(sheet, conditions)
+  claim if succeeds { is_answer(result, sheet, conditions, :nameplate) }
+
+  runtime_in(:nameplate, sheet, conditions)
+}
+
+// This has to stay private, or a caller could choose nameplate mode where it's banned.
+fn runtime_in(mode: Mode, sheet: Datasheet, conditions: Conditions) -> Runtime
+    fails ConditionsError {
+  claim succeeds == is_answerable(sheet, conditions)
+  claim if succeeds { is_answer(result, sheet, conditions, mode) }
 
   check_conditions(sheet, conditions)
-  share = share_for(conditions)
+  life_share = match mode {
+    :derated => derating.end_of_life_share
+    :nameplate => 1.0
+  }
+
+  share = derating.combined_share(conditions.celsius, conditions.age_months, life_share)
   Runtime {
+    mode,
     minutes: datasheet.minutes_at(sheet, conditions.watts) * share,
     minutes_per_watt_shed: datasheet.gain_at(sheet, conditions.watts).map(gain => gain * share),
   }
-}
-
-internal fn share_for(conditions: Conditions) -> F64 {
-  require conditions.celsius.is_finite(), conditions.age_months >= 0.0
-
-  derating.combined_share(conditions.celsius, conditions.age_months, derating.end_of_life_share)
 }
 
 fn check_conditions(sheet: Datasheet, conditions: Conditions) fails ConditionsError {
@@ -82,4 +98,19 @@ pub spec fn is_answerable(sheet: Datasheet, conditions: Conditions) -> Bool {
   sheet.lightest_watts() <= conditions.watts <= sheet.heaviest_watts()
     and -273.15 <= conditions.celsius < F64.infinity()
     and 0.0 <= conditions.age_months < F64.infinity()
+}
+
+// The table's runtime and its slope, each scaled by the same share, and marked with the mode.
+spec fn is_answer(answer: Runtime, sheet: Datasheet, conditions: Conditions, mode: Mode) -> Bool {
+  share = derating.combined_share(
+    conditions.celsius,
+    conditions.age_months,
+    if mode == :derated { 0.8 } else { 1.0 },
+  )
+  answer.mode == mode
+    and answer.minutes == datasheet.minutes_at(sheet, conditions.watts) * share
+    and match datasheet.gain_at(sheet, conditions.watts) {
+      some(gain) => answer.minutes_per_watt_shed is some(scaled) and scaled == gain * share
+      none => answer.minutes_per_watt_shed is none
+    }
 }

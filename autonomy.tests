@@ -76,3 +76,26 @@ test "shedding load buys what was promised" {
   bought = runtime(sample(), later).minutes - runtime(sample(), now).minutes
   expect is_near(bought, 100.0 * gain(now))
 }
+
+test "each answer is marked with its mode" {
+  expect runtime(sample(), at(750.0)).mode == :derated
+  expect nameplate_runtime(sample(), at(750.0)).mode == :nameplate
+}
+
+test "nameplate mode gives the datasheet's figures for a new string at 25 °C" {
+  for row in sample_rows {
+    expect nameplate_runtime(sample(), at(row.watts)).minutes == row.minutes
+  }
+}
+
+test "nameplate mode skips only the end-of-life derating" {
+  answer = nameplate_runtime(sample(), at(750.0, 30.0, 24.0))
+  expect is_near(answer.minutes, 42.0 * 0.94 * 0.928)
+  expect answer.minutes_per_watt_shed is some(gain) and is_near(gain, 0.072 * 0.94 * 0.928)
+}
+
+test "nameplate mode refuses what the default mode does" {
+  expect nameplate_runtime(sample(), at(2001.0)) fails :load_outside_table(_, _)
+  expect nameplate_runtime(sample(), at(750.0, -300.0)) fails :invalid_temperature
+  expect nameplate_runtime(sample(), at(750.0, 25.0, -1.0)) fails :invalid_age
+}

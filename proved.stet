@@ -1,30 +1,105 @@
-// The rules that compare two answers. This file is only here for its proofs.
+// The rules that users rely on, stated of the package's public functions. This file is only here
+// for its proofs.
 
-import ./autonomy { Conditions, Datasheet, is_answerable, runtime, share_for }
-import ./model/datasheet { minutes_at }
-import ./model/derating
+import ./autonomy { Conditions, Datasheet, Row, is_answerable, nameplate_runtime, runtime }
+import ./model/datasheet { gain_at, minutes_at, minutes_fall_with_load }
+import ./model/derating { combined_share, is_as_far, product_falls, share_falls }
 
 // More load, a room further from 25 °C and older cells never add runtime, alone or together.
 pub proof fn harsher_never_lasts_longer(sheet: Datasheet, mild: Conditions, harsh: Conditions) {
   require is_answerable(sheet, mild), is_answerable(sheet, harsh), is_harsher(harsh, mild)
 
   claim runtime(sheet, harsh).minutes <= runtime(sheet, mild).minutes
+  claim nameplate_runtime(sheet, harsh).minutes <= nameplate_runtime(sheet, mild).minutes
 
-  datasheet.minutes_fall_with_load(sheet, mild.watts, harsh.watts)
-  derating.share_falls(
-    mild.celsius, harsh.celsius, mild.age_months, harsh.age_months, derating.end_of_life_share,
-  )
-  derating.product_falls(
-    minutes_at(sheet, mild.watts),
-    share_for(mild),
-    minutes_at(sheet, harsh.watts),
-    share_for(harsh),
-  )
+  scaled_minutes_fall(sheet, mild, harsh, 0.8)
+  scaled_minutes_fall(sheet, mild, harsh, 1.0)
+}
+
+pub proof fn derated_is_never_above_nameplate(sheet: Datasheet, conditions: Conditions) {
+  require is_answerable(sheet, conditions)
+
+  claim 0.0 <= runtime(sheet, conditions).minutes <= nameplate_runtime(sheet, conditions).minutes
+
+  minutes = minutes_at(sheet, conditions.watts)
+  prove share(conditions, 0.8) <= share(conditions, 1.0)
+  product_falls(minutes, share(conditions, 1.0), minutes, share(conditions, 0.8))
+}
+
+// No answer promises more than the maker does for that load or a lighter one.
+pub proof fn nothing_outlasts_the_datasheet(sheet: Datasheet, conditions: Conditions, row: Row) {
+  require is_answerable(sheet, conditions), sheet.rows.has(row), row.watts <= conditions.watts
+
+  claim nameplate_runtime(sheet, conditions).minutes <= row.minutes
+  claim runtime(sheet, conditions).minutes <= row.minutes * 0.8
+
+  minutes = minutes_at(sheet, conditions.watts)
+  prove minutes <= row.minutes
+  product_falls(row.minutes, 1.0, minutes, share(conditions, 1.0))
+  product_falls(row.minutes, 0.8, minutes, share(conditions, 0.8))
+}
+
+pub proof fn nameplate_matches_the_datasheet(sheet: Datasheet, rated: Conditions, row: Row) {
+  require sheet.rows.has(row),
+    rated.watts == row.watts,
+    rated.celsius == 25.0,
+    rated.age_months == 0.0
+
+  claim nameplate_runtime(sheet, rated).minutes == row.minutes
+
+  prove is_answerable(sheet, rated)
+  prove share(rated, 1.0) == 1.0
+  prove minutes_at(sheet, rated.watts) == row.minutes
+}
+
+pub proof fn shedding_never_costs_runtime(sheet: Datasheet, conditions: Conditions) {
+  require is_answerable(sheet, conditions)
+
+  claim is_real_gain(runtime(sheet, conditions).minutes_per_watt_shed, sheet, conditions)
+  claim is_real_gain(nameplate_runtime(sheet, conditions).minutes_per_watt_shed, sheet, conditions)
+
+  if gain_at(sheet, conditions.watts) is some(gain) {
+    prove 0.0 <= gain * share(conditions, 0.8) <= gain
+    prove 0.0 <= gain * share(conditions, 1.0) <= gain
+  }
 }
 
 // Any of the three may also be the same in both.
 spec fn is_harsher(harsh: Conditions, mild: Conditions) -> Bool {
   harsh.watts >= mild.watts
     and harsh.age_months >= mild.age_months
-    and derating.is_as_far(harsh.celsius, mild.celsius)
+    and is_as_far(harsh.celsius, mild.celsius)
+}
+
+spec fn is_real_gain(gain: F64?, sheet: Datasheet, conditions: Conditions) -> Bool {
+  match gain {
+    some(minutes) => 0.0 <= minutes < F64.infinity() and conditions.watts > sheet.lightest_watts()
+    none => conditions.watts == sheet.lightest_watts()
+  }
+}
+
+spec fn share(conditions: Conditions, life_share: F64) -> F64 {
+  combined_share(conditions.celsius, conditions.age_months, life_share)
+}
+
+proof fn scaled_minutes_fall(
+  sheet: Datasheet,
+  mild: Conditions,
+  harsh: Conditions,
+  life_share: F64,
+) {
+  require is_answerable(sheet, mild), is_answerable(sheet, harsh), is_harsher(harsh, mild)
+  require 0.0 <= life_share <= 1.0
+
+  claim minutes_at(sheet, harsh.watts) * share(harsh, life_share)
+    <= minutes_at(sheet, mild.watts) * share(mild, life_share)
+
+  minutes_fall_with_load(sheet, mild.watts, harsh.watts)
+  share_falls(mild.celsius, harsh.celsius, mild.age_months, harsh.age_months, life_share)
+  product_falls(
+    minutes_at(sheet, mild.watts),
+    share(mild, life_share),
+    minutes_at(sheet, harsh.watts),
+    share(harsh, life_share),
+  )
 }

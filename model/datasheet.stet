@@ -9,7 +9,7 @@ import extra/dual
 pub data Row { watts: F64, minutes: F64 }
 
 // A runtime table that has passed every check.
-pub type Datasheet { rows: List<Row> }
+pub type Datasheet { pub readonly rows: List<Row> }
   claim @rows.size > 0 and every i in 0..@rows.size { is_good_row(@rows, i) }
   claim is_ordered(@rows)
 
