@@ -1,0 +1,62 @@
+#!/bin/sh
+# Adds the package to a site's program, and checks that the site's policy can ban nameplate mode.
+set -e
+
+package=$PWD
+site=$(mktemp -d)
+trap 'rm -rf "$site"' EXIT
+mkdir "$site/src"
+cp package.stet "$site"
+cd "$site"
+stet add "$package" facilities/autonomy
+cp package.stet no-policy
+
+ban() {
+  { cat no-policy; printf '\nlimits\n  nobody may use %s\n' "$1"; } > package.stet
+}
+
+# Takes the statement that sets `answer`, and any further import.
+write_program() {
+  cat > src/main.stet <<END
+import facilities/autonomy { Conditions, Datasheet, Row }
+$2
+
+fn main() {
+  sheet = Datasheet.new([Row { watts: 500, minutes: 60 }, Row { watts: 1000, minutes: 24 }])
+  conditions = Conditions { watts: 500, celsius: 25, age_months: 0 }
+  $1
+  Console.print("{answer.minutes} {answer.mode}")
+}
+END
+}
+
+expect_output() {
+  stet build
+  output=$(tmp/main)
+  [ "$output" = "$1" ] || { echo "expected '$1', but got '$output'"; exit 1; }
+}
+
+expect_refusal() {
+  if stet build > build.log 2>&1; then echo "this shouldn't build:"; cat src/main.stet; exit 1; fi
+  grep -q "^src/main.stet:.*error: $1" build.log || { cat build.log; exit 1; }
+}
+
+write_program 'answer = autonomy.nameplate_runtime(sheet, conditions)'
+expect_output '60 nameplate'
+
+for policy in facilities/autonomy.nameplate_runtime 'other opt-outs'; do
+  ban "$policy"
+  write_program 'answer = autonomy.runtime(sheet, conditions)'
+  expect_output '48 derated'
+  write_program 'answer = autonomy.nameplate_runtime(sheet, conditions)'
+  expect_refusal 'over-limits: .*nameplate_runtime'
+done
+
+# The package's insides offer no way around the ban, and an answer's mark can't be changed.
+write_program 'answer = autonomy.runtime_in(:nameplate, sheet, conditions)'
+expect_refusal not-public
+write_program 'answer = autonomy.runtime(sheet, conditions); _ = datasheet.minutes_at(sheet, 500.0)' \
+  'import facilities/autonomy/model/datasheet'
+expect_refusal unknown-module
+write_program 'var answer = autonomy.runtime(sheet, conditions); answer.mode = :nameplate'
+expect_refusal private-field
