@@ -34,9 +34,7 @@ pub proof fn nothing_outlasts_the_datasheet(sheet: Datasheet, conditions: Condit
   claim runtime(sheet, conditions).minutes <= row.minutes * 0.8
 
   minutes = minutes_at(sheet, conditions.watts)
-  prove minutes <= row.minutes
   product_falls(row.minutes, 1.0, minutes, share(conditions, 1.0))
-  product_falls(row.minutes, 0.8, minutes, share(conditions, 0.8))
 }
 
 pub proof fn nameplate_matches_the_datasheet(sheet: Datasheet, rated: Conditions, row: Row) {

@@ -49,7 +49,6 @@ pub fn Datasheet.new(rows: [Row]) -> Datasheet fails TableError {
     if fault_in(rows[i], rows.get(i - 1)) is some(fault) { fail :bad_row(i + 1, fault) }
   }
 
-  proof good_rows_are_ordered(rows)
   Datasheet { rows }
 }
 
@@ -163,17 +162,6 @@ spec fn is_ordered(rows: [Row]) -> Bool {
   }
 }
 
-proof fn good_rows_are_ordered(rows: [Row]) {
-  require every i in 0..rows.size { is_good_row(rows, i) }
-
-  claim is_ordered(rows)
-
-  if rows.size > 1 {
-    good_rows_are_ordered(rows[..rows.size - 1])
-    prove is_good_row(rows, rows.size - 1)
-  }
-}
-
 spec fn interpolated(first: Row, second: Row, watts: F64) -> F64 {
   min(second.minutes + slope(first, second) * (second.watts - watts), first.minutes)
 }
@@ -188,6 +176,7 @@ pub proof fn minutes_fall_with_load(sheet: Datasheet, lighter: F64, heavier: F64
   if heavier < sheet.rows[i].watts and i > 0 {
     line_falls(sheet.rows[i - 1], sheet.rows[i], lighter, heavier)
   } else {
+    // That row's runtime separates the two answers.
     prove minutes_at(sheet, heavier) <= sheet.rows[i].minutes <= minutes_at(sheet, lighter)
   }
 }

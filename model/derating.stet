@@ -53,12 +53,6 @@ pub proof fn share_falls(mild: F64, harsh: F64, younger: F64, older: F64, life_s
   temperature_share_falls(mild, harsh)
   age_share_falls(younger, older)
   product_falls(
-    temperature_share(mild),
-    age_share(younger),
-    temperature_share(harsh),
-    age_share(older),
-  )
-  product_falls(
     temperature_share(mild) * age_share(younger),
     life_share,
     temperature_share(harsh) * age_share(older),
@@ -91,8 +85,6 @@ proof fn share_left_falls(less: F64, more: F64) {
   require 0.0 <= less <= more
 
   claim share_left(more) <= share_left(less)
-
-  prove 1.0 - more <= 1.0 - less
 }
 
 pub proof fn product_falls(amount: F64, share: F64, lower_amount: F64, lower_share: F64) {
