@@ -94,8 +94,9 @@ fn check_conditions(sheet: Datasheet, conditions: Conditions) fails ConditionsEr
   if not (age_months.is_finite() and age_months >= 0.0) { fail :invalid_age }
 }
 
+// This reads the rows itself, so that it can't share a slip with the code's own test of the load.
 pub spec fn is_answerable(sheet: Datasheet, conditions: Conditions) -> Bool {
-  sheet.lightest_watts() <= conditions.watts <= sheet.heaviest_watts()
+  sheet.rows[0].watts <= conditions.watts <= sheet.rows[sheet.rows.size - 1].watts
     and -273.15 <= conditions.celsius < F64.infinity()
     and 0.0 <= conditions.age_months < F64.infinity()
 }

@@ -71,8 +71,8 @@ spec fn is_harsher(harsh: Conditions, mild: Conditions) -> Bool {
 
 spec fn is_real_gain(gain: F64?, sheet: Datasheet, conditions: Conditions) -> Bool {
   match gain {
-    some(minutes) => 0.0 <= minutes < F64.infinity() and conditions.watts > sheet.lightest_watts()
-    none => conditions.watts == sheet.lightest_watts()
+    some(minutes) => 0.0 <= minutes < F64.infinity() and conditions.watts > sheet.rows[0].watts
+    none => conditions.watts == sheet.rows[0].watts
   }
 }
 
