@@ -57,8 +57,8 @@ pub proof fn shedding_never_costs_runtime(sheet: Datasheet, conditions: Conditio
   claim is_real_gain(nameplate_runtime(sheet, conditions).minutes_per_watt_shed, sheet, conditions)
 
   if gain_at(sheet, conditions.watts) is some(gain) {
-    prove 0.0 <= gain * share(conditions, 0.8) <= gain
-    prove 0.0 <= gain * share(conditions, 1.0) <= gain
+    share_never_adds(gain, share(conditions, 0.8))
+    share_never_adds(gain, share(conditions, 1.0))
   }
 }
 
@@ -100,4 +100,10 @@ proof fn scaled_minutes_fall(
     minutes_at(sheet, harsh.watts),
     share(harsh, life_share),
   )
+}
+
+proof fn share_never_adds(amount: F64, fraction: F64) {
+  require 0.0 <= amount < F64.infinity(), 0.0 <= fraction <= 1.0
+
+  claim 0.0 <= amount * fraction <= amount
 }
