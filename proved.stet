@@ -57,6 +57,7 @@ pub proof fn shedding_never_costs_runtime(sheet: Datasheet, conditions: Conditio
   claim is_real_gain(nameplate_runtime(sheet, conditions).minutes_per_watt_shed, sheet, conditions)
 
   if gain_at(sheet, conditions.watts) is some(gain) {
+    // Each mode scales the table's gain by a share from 0 to 1.
     share_never_adds(gain, share(conditions, 0.8))
     share_never_adds(gain, share(conditions, 1.0))
   }
