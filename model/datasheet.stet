@@ -44,6 +44,8 @@ pub fn Datasheet.new(rows: [Row]) -> Datasheet fails TableError {
       and every i in 0..number - 1 { is_good_row(rows, i) }
   }
 
+  claim if fails TableError(:bad_row(number, fault)) { has_fault(rows, number - 1, fault) }
+
   if rows.is_empty() { fail :no_rows }
   for i in 0..rows.size {
     if fault_in(rows[i], rows.get(i - 1)) is some(fault) { fail :bad_row(i + 1, fault) }
@@ -138,6 +140,22 @@ fn minutes_per_watt(lighter: Row, heavier: Row) -> F64 {
 
 spec fn is_good_row(rows: [Row], i: Int) -> Bool {
   0 <= i < rows.size and is_measurement(rows[i]) and (i == 0 or may_follow(rows[i - 1], rows[i]))
+}
+
+// Whether a refusal's reason is true of a row. A row is only too steep if nothing else is wrong
+// with it, since a repeated load or a NaN also leaves no finite slope.
+spec fn has_fault(rows: [Row], i: Int, fault: RowFault) -> Bool {
+  0 <= i < rows.size and match fault {
+    :invalid_load => not (0.0 < rows[i].watts < F64.infinity())
+    :invalid_runtime => not (0.0 <= rows[i].minutes < F64.infinity())
+    :load_not_rising => i > 0 and rows[i].watts <= rows[i - 1].watts
+    :runtime_rising => i > 0 and rows[i].minutes > rows[i - 1].minutes
+    :too_steep => i > 0
+      and is_measurement(rows[i])
+      and rows[i].watts > rows[i - 1].watts
+      and rows[i].minutes <= rows[i - 1].minutes
+      and not slope(rows[i - 1], rows[i]).is_finite()
+  }
 }
 
 spec fn is_measurement(row: Row) -> Bool {

@@ -15,6 +15,24 @@ test "a load that repeats or falls is refused" {
   expect Datasheet.new(rows) fails :bad_row(3, :load_not_rising)
 }
 
+test "a runtime that rises is refused, by however much" {
+  minutes = each(F64.from_bits(F64(24.0).bits() + 1), 25.0, 25.5, 61.0, F64.max_value())
+  rows = rows_of([(500.0, 60.0), (1000.0, 24.0), (1000.5, minutes)])
+  expect Datasheet.new(rows) fails :bad_row(3, :runtime_rising)
+}
+
+test "a row with several faults is refused for the first of them" {
+  (watts, minutes, expected) = each(
+    (-1.0, -1.0, RowFault.invalid_load),
+    (-1.0, 61.0, RowFault.invalid_load),
+    (400.0, -1.0, RowFault.invalid_runtime),
+    (600.0, F64.infinity(), RowFault.invalid_runtime),
+    (400.0, 61.0, RowFault.load_not_rising),
+  )
+  rows = rows_of([(500.0, 60.0), (watts, minutes)])
+  expect Datasheet.new(rows) fails :bad_row(2, fault) and fault == expected
+}
+
 test "only the first bad row is named" {
   rows = rows_of([(500.0, 60.0), (1000.0, 61.0), (900.0, 9.0), (-1.0, 5.0)])
   expect Datasheet.new(rows) fails :bad_row(2, :runtime_rising)
