@@ -19,4 +19,5 @@
 ## Other rules
 - A table of one row is accepted, and answers only that row's load.
 - A row with several faults is refused for the first of these: an invalid load, an invalid runtime, a load that doesn't rise, a runtime that rises, and a slope that's too steep.
+- Conditions with several faults are refused for the load first, then the temperature, and then the age.
 - The temperature and age deratings each stop at 100%, so the runtime is 0 below about -58.3 °C, above about 108.3 °C, and after about 333 months.

@@ -56,7 +56,8 @@ The table is read along a straight line between the two rows that bracket the lo
 ## What's proved
 These hold for every input, in both modes, with floating-point rounding counted.
 - A table is accepted exactly when it meets the rules above, and a refusal names its first bad row and a fault that the row really has.
-- Conditions are refused only for the reasons above, and always for those. No call panics.
+- Conditions are refused only for the reasons above, and always for those. The reason that's given is true of them, and a refused load comes with the table's real lightest and heaviest loads.
+- No call panics.
 - Runtime never rises as the load grows, the room moves away from 25 °C in either direction, or the cells age.
 - A load inside the table is read from the two rows that bracket it, and so is the gain per watt.
 - The derated runtime is never negative, and never above the nameplate runtime.
@@ -68,5 +69,5 @@ These hold for every input, in both modes, with floating-point rounding counted.
 ## What's only tested
 - The rates for temperature and age, against worked examples and a plain version.
 - That shedding load buys the minutes that the gain promised, to within rounding.
-- The reason that refused conditions are given, which fault is named when a row has several, and a refusal's wording.
+- Which reason a refusal gives when several are true, and its wording.
 - That a site's ban stops a build, and that the package's private parts can't be used to get around it (test/policy.sh).

@@ -45,6 +45,7 @@ pub type Runtime {
 // Returns how long the string will carry its load, derated for end of life, temperature and age.
 pub fn runtime(sheet: Datasheet, conditions: Conditions) -> Runtime fails ConditionsError {
   claim succeeds == is_answerable(sheet, conditions)
+  claim if fails ConditionsError(reason) { is_true_reason(reason, sheet, conditions) }
   claim if succeeds { is_answer(result, sheet, conditions, :derated) }
 
   runtime_in(:derated, sheet, conditions)
@@ -57,6 +58,7 @@ pub restricted fn nameplate_runtime(sheet: Datasheet, conditions: Conditions) ->
   weakens "The runtime isn't derated for end of life, so a string that's sized by it will fall short."
 
   claim succeeds == is_answerable(sheet, conditions)
+  claim if fails ConditionsError(reason) { is_true_reason(reason, sheet, conditions) }
   claim if succeeds { is_answer(result, sheet, conditions, :nameplate) }
 
   runtime_in(:nameplate, sheet, conditions)
@@ -66,6 +68,7 @@ pub restricted fn nameplate_runtime(sheet: Datasheet, conditions: Conditions) ->
 fn runtime_in(mode: Mode, sheet: Datasheet, conditions: Conditions) -> Runtime
     fails ConditionsError {
   claim succeeds == is_answerable(sheet, conditions)
+  claim if fails ConditionsError(reason) { is_true_reason(reason, sheet, conditions) }
   claim if succeeds { is_answer(result, sheet, conditions, mode) }
 
   check_conditions(sheet, conditions)
@@ -99,6 +102,17 @@ pub spec fn is_answerable(sheet: Datasheet, conditions: Conditions) -> Bool {
   sheet.rows[0].watts <= conditions.watts <= sheet.rows[sheet.rows.size - 1].watts
     and -273.15 <= conditions.celsius < F64.infinity()
     and 0.0 <= conditions.age_months < F64.infinity()
+}
+
+// Whether a refusal blames something that's really wrong, and quotes the table's real range.
+spec fn is_true_reason(reason: ConditionsError, sheet: Datasheet, conditions: Conditions) -> Bool {
+  match reason {
+    :load_outside_table(lightest, heaviest) => lightest == sheet.rows[0].watts
+      and heaviest == sheet.rows[sheet.rows.size - 1].watts
+      and not (lightest <= conditions.watts <= heaviest)
+    :invalid_temperature => not (-273.15 <= conditions.celsius < F64.infinity())
+    :invalid_age => not (0.0 <= conditions.age_months < F64.infinity())
+  }
 }
 
 // The table's runtime and its slope, each scaled by the same share, and marked with the mode.

@@ -44,8 +44,14 @@ test "an impossible temperature is refused" {
 }
 
 test "an impossible age is refused" {
-  months = each(-0.01, F64.infinity(), 0.0 / 0.0)
+  months = each(-0.01, -1.5, -1000.0, F64.infinity(), -F64.infinity(), 0.0 / 0.0)
   expect runtime(sample(), at(750.0, 25.0, months)) fails :invalid_age
+}
+
+test "a refusal blames the load first, then the temperature, and then the age" {
+  expect runtime(sample(), at(2001.0, each(25.0, -300.0), -1.0)) fails :load_outside_table(_, _)
+  expect runtime(sample(), at(2001.0, -300.0)) fails :load_outside_table(_, _)
+  expect runtime(sample(), at(750.0, -300.0, -1.0)) fails :invalid_temperature
 }
 
 fn gain(conditions: Conditions) -> F64 {
