@@ -41,11 +41,26 @@ test "a load outside the table is refused" {
 test "an impossible temperature is refused" {
   celsius = each(-273.16, F64.infinity(), -F64.infinity(), 0.0 / 0.0)
   expect runtime(sample(), at(750.0, celsius)) fails :invalid_temperature
+  expect refusal(at(750.0, celsius))
+    == "the temperature isn't a finite number of -273.15 °C or more"
 }
 
 test "an impossible age is refused" {
   months = each(-0.01, -1.5, -1000.0, F64.infinity(), -F64.infinity(), 0.0 / 0.0)
   expect runtime(sample(), at(750.0, 25.0, months)) fails :invalid_age
+  expect refusal(at(750.0, 25.0, months)) == "the age isn't a finite number of 0 months or more"
+}
+
+test "the limits that the refusals quote are themselves accepted" {
+  expect refusal(at(each(500.0, 2000.0), -273.15, 0.0)) == "not refused"
+}
+
+test "a refused load is told the table's range without rounding" {
+  sheet =
+    Datasheet.new([Row { watts: 0.125, minutes: 9.0 }, Row { watts: 1234.5678, minutes: 1.0 }])
+  expect runtime(sheet, at(1234.6)) fails reason
+    and "{reason}"
+      == "the load is outside the runtime table, which goes from 0.125 W to 1234.5678 W"
 }
 
 test "a refusal blames the load first, then the temperature, and then the age" {

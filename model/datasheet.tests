@@ -60,6 +60,21 @@ test "a refusal says which row, and why" {
   expect "{TableError.no_rows}" == "the runtime table has no rows"
 }
 
+test "each fault is worded as what's wrong with the row" {
+  // A new fault won't compile until it has a bad row and its words here.
+  (watts, minutes, words) = match each(RowFault.all) {
+    :invalid_load => (0.0, 9.0, "its load isn't a finite number above 0")
+    :invalid_runtime => (3.0, -1.0, "its runtime isn't a finite number of 0 or more")
+    :load_not_rising => (2.0, 9.0, "its load isn't above the previous row's")
+    :runtime_rising => (3.0, 1.5e308, "its runtime is above the previous row's")
+    :too_steep =>
+      (2.5, 9.0, "the minutes per watt since the previous row are too large for a float")
+  }
+
+  expect Datasheet.new(rows_of([(1.0, 1e308), (2.0, 1e308), (watts, minutes)])) fails refusal
+    and "{refusal}" == "row 3 of the runtime table is refused: {words}"
+}
+
 fn sample() -> Datasheet {
   Datasheet.new(rows_of([(500.0, 60.0), (1000.0, 28.75), (1100.0, 28.75), (2100.0, 13.125)]))
 }
