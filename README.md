@@ -68,7 +68,7 @@ These hold for every input, in both modes, with floating-point rounding counted.
 
 ## What's only tested
 - The rates for temperature and age, against worked examples and a plain version.
-- That shedding load buys the minutes that the gain promised, to within rounding.
+- That shedding load, as far as the next lighter row, buys the minutes that the gain promised, to within rounding.
 - Which reason a refusal gives when several are true.
 - The wording of every refusal, word for word.
 - That a site's ban stops a build, and that the package's private parts can't be used to get around it (test/policy.sh).

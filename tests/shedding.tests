@@ -1,0 +1,79 @@
+// Sheds load, and compares the runtime that it buys with the gain that was promised. Both figures
+// come from the package's own answers, as a user's would.
+
+import autonomy { Conditions, Datasheet, Mode, Row, Runtime }
+
+fn answer_in(mode: Mode, sheet: Datasheet, conditions: Conditions) -> Runtime {
+  match mode {
+    :derated => autonomy.runtime(sheet, conditions)
+    :nameplate => autonomy.nameplate_runtime(sheet, conditions)
+  }
+}
+
+fn keeps_promise(sheet: Datasheet, now: Conditions, reduced_watts: F64) -> Bool {
+  Mode.all.all(mode => {
+    before = answer_in(mode, sheet, now)
+    after = answer_in(mode, sheet, Conditions { ..now, watts: reduced_watts })
+    gain = before.minutes_per_watt_shed else return false
+
+    // Each side is halved so that it can't overflow. The fixed part of the tolerance is for a slope
+    // that's too small for a float to hold in full.
+    promised = before.minutes / 2.0 + gain / 2.0 * (now.watts - reduced_watts)
+    (promised - after.minutes / 2.0).abs() <= 1e-12 * (after.minutes / 2.0) + 1e-14
+  })
+}
+
+// The loads that are worth trying between two rows: both ends, a hair inside each, and two more.
+fn loads_between(lighter: Row, heavier: Row, along: F64) -> List<F64> {
+  width = heavier.watts - lighter.watts
+  [
+    lighter.watts,
+    F64.from_bits(lighter.watts.bits() + 1),
+    min(lighter.watts + width * along, heavier.watts),
+    lighter.watts + width / 2.0,
+    F64.from_bits(heavier.watts.bits() - 1),
+    heavier.watts,
+  ]
+}
+
+fn expect_promises_kept(sheet: Datasheet, celsius: F64, age_months: F64, along: F64) {
+  for i in 1..sheet.rows.size {
+    loads = loads_between(sheet.rows[i - 1], sheet.rows[i], along)
+    for watts in loads.filter(load => load > sheet.rows[i - 1].watts) {
+      for reduced_watts in loads.filter(load => load <= watts) {
+        expect keeps_promise(sheet, Conditions { watts, celsius, age_months }, reduced_watts)
+      }
+    }
+  }
+}
+
+// Each step adds up to 6.5 kW, and divides the runtime by up to 5.
+type Steps = List<(u16, u8)> where 1 <= it.size <= 6
+
+test "the gain holds down to the next lighter row" (steps: Steps, along: u8, drift: i8, age: u8) {
+  var row = Row { watts: 100.0, minutes: 480.0 }
+  var rows: List<Row> = [row]
+  for (added, lost) in steps {
+    row.watts += (1.0 + F64(added)) / 10.0
+    row.minutes /= 1.0 + F64(lost) / 64.0
+    rows.push(row)
+  }
+
+  celsius = 25.0 + F64(drift) / 1.5
+  expect_promises_kept(Datasheet.new(rows), celsius, F64(age) * 1.5, F64(along) / 255.0)
+}
+
+test "the gain holds between rows of any size" {
+  sizes = [0.0, 5e-324, 1e-300, 1e-20, 0.1, 3.0, 3.0000000000000004, 1e20, 1e300, F64.max_value()]
+  lighter = Row { watts: each(sizes[1..sizes.size - 1]), minutes: each(sizes) }
+  for watts in sizes.filter(size => size > lighter.watts) {
+    for minutes in sizes.filter(size => size <= lighter.minutes) {
+      sheet = Datasheet.new([lighter, Row { watts, minutes }]) catch :bad_row(2, :too_steep) {
+        continue
+      }
+
+      expect_promises_kept(sheet, 25.0, 0.0, 0.1)
+      expect_promises_kept(sheet, 41.5, 48.0, 0.9)
+    }
+  }
+}
