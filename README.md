@@ -66,9 +66,12 @@ These hold for every input, in both modes, with floating-point rounding counted.
 - Each answer is marked with the mode that was asked for.
 - The gain per watt is finite and never negative, and is missing only at the lightest load.
 
+This one has limits on its input, since the prover needs them to bound a rounding error.
+- Shedding any load, all the way down to the next lighter row, buys what the gain promised. The runtime afterward is the runtime before plus the gain times the watts shed, to within one part in 10^12, plus 10^-20 minutes. The proof covers two rows whose loads and runtimes are at most 10^15, and whose loads are at least 10^-15 W apart.
+
 ## What's only tested
 - The rates for temperature and age, against worked examples and a plain version.
-- That shedding load, as far as the next lighter row, buys the minutes that the gain promised, to within rounding.
+- That shedding buys what the gain promised between rows that are beyond those limits, from the smallest float to the largest. There it's tested to one part in 10^12, plus 2 × 10^-14 minutes.
 - Which reason a refusal gives when several are true.
 - The wording of every refusal, word for word.
 - That a site's ban stops a build, and that the package's private parts can't be used to get around it (test/policy.sh).

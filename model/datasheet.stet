@@ -5,6 +5,8 @@
 
 import extra/dual
 
+import ./rounding { equal_slopes, is_close, line_is_straight, readings_follow }
+
 // A new string at 25 °C carries a load of `watts` for `minutes`.
 pub data Row { watts: F64, minutes: F64 }
 
@@ -204,4 +206,62 @@ proof fn line_falls(first: Row, second: Row, lighter: F64, heavier: F64) {
   require first.watts < lighter <= heavier <= second.watts
 
   claim interpolated(first, second, heavier) <= interpolated(first, second, lighter)
+}
+
+// The sizes of two neighboring rows for which rounding errors are bounded by proof.
+pub spec fn is_ordinary_size(first: Row, second: Row) -> Bool {
+  first.minutes <= 1e15 and second.watts <= 1e15 and second.watts - first.watts >= 1e-15
+}
+
+// Between two rows, each watt that's shed adds the gain, apart from rounding.
+pub proof fn minutes_follow_gain(sheet: Datasheet, i: Int, lighter: F64, heavier: F64) {
+  require 1 <= i < sheet.rows.size, is_ordinary_size(sheet.rows[i - 1], sheet.rows[i])
+  require sheet.rows[i - 1].watts < heavier <= sheet.rows[i].watts
+  require sheet.rows[i - 1].watts <= lighter <= heavier
+  require sheet.covers(lighter), sheet.covers(heavier)
+
+  claim gain_at(sheet, heavier) is some(gain)
+    and 0.0 <= gain <= 1e31
+    and is_close(
+      minutes_at(sheet, heavier) + gain * (heavier - lighter),
+      minutes_at(sheet, lighter),
+      1.0000000000001,
+      1e-28,
+    )
+
+  (first, second) = (sheet.rows[i - 1], sheet.rows[i])
+  prove is_good_row(sheet.rows, i - 1) and is_good_row(sheet.rows, i)
+  reading_is_on_line(first, second, lighter, minutes_at(sheet, lighter))
+  reading_is_on_line(first, second, heavier, minutes_at(sheet, heavier))
+  line_is_straight(second.minutes, slope(first, second), second.watts, heavier, lighter)
+  readings_follow(
+    minutes_at(sheet, heavier),
+    minutes_at(sheet, lighter),
+    line(first, second, heavier),
+    line(first, second, lighter),
+    slope(first, second) * (heavier - lighter),
+  )
+
+  prove gain_at(sheet, heavier) is some(gain) and gain == slope(first, second)
+  if gain_at(sheet, heavier) is some(gain) {
+    equal_slopes(minutes_at(sheet, heavier), gain, slope(first, second), heavier - lighter)
+  }
+}
+
+spec fn line(first: Row, second: Row, watts: F64) -> F64 {
+  second.minutes + slope(first, second) * (second.watts - watts)
+}
+
+// A reading only leaves the line for the lighter row's own runtime, which the line all but meets.
+proof fn reading_is_on_line(first: Row, second: Row, watts: F64, reading: F64) {
+  require is_measurement(first), is_measurement(second), may_follow(first, second)
+  require is_ordinary_size(first, second), first.watts <= watts <= second.watts
+  require reading
+    == if watts == first.watts { first.minutes } else { interpolated(first, second, watts) }
+
+  claim 0.0 <= slope(first, second) <= 1e31, 0.0 <= line(first, second, watts) <= 1e51
+  claim is_close(reading, line(first, second, watts), 1.00000000000001, 1e-30)
+
+  prove line(first, second, watts) <= line(first, second, first.watts)
+  prove is_close(first.minutes, line(first, second, first.watts), 1.00000000000001, 1e-30)
 }
