@@ -60,6 +60,7 @@ These hold for every input, in both modes, with floating-point rounding counted.
 - No call panics.
 - Runtime never rises as the load grows, the room moves away from 25 °C in either direction, or the cells age.
 - A load inside the table is read from the two rows that bracket it, and so is the gain per watt.
+- The runtime and the gain are that reading times the shares in the table above, at exactly those rates.
 - The derated runtime is never negative, and never above the nameplate runtime.
 - No runtime is above the maker's figure for that load or a lighter one, and no derated runtime is above 80% of it.
 - At 25 °C and 0 months, nameplate mode gives each row's own runtime.
@@ -70,7 +71,6 @@ This one has limits on its input, since the prover needs them to bound a roundin
 - Shedding any load, all the way down to the next lighter row, buys what the gain promised. The runtime afterward is the runtime before plus the gain times the watts shed, to within one part in 10^12, plus 10^-20 minutes. The proof covers two rows whose loads and runtimes are at most 10^15, and whose loads are at least 10^-15 W apart.
 
 ## What's only tested
-- The rates for temperature and age, against worked examples and a plain version.
 - That shedding buys what the gain promised between rows that are beyond those limits, from the smallest float to the largest. There it's tested to one part in 10^12, plus 2 × 10^-14 minutes.
 - Which reason a refusal gives when several are true.
 - The wording of every refusal, word for word.

@@ -5,7 +5,7 @@ import ./autonomy { Conditions, Datasheet, Row, Runtime, is_answerable, nameplat
 import ./model/datasheet {
   gain_at, is_ordinary_size, minutes_at, minutes_fall_with_load, minutes_follow_gain,
 }
-import ./model/derating { combined_share, is_as_far, product_falls, share_falls }
+import ./model/derating { combined_share, is_as_far, product_falls, share_falls, stated_share }
 import ./model/rounding { is_close, share_keeps_slope }
 
 // More load, a room further from 25 °C and older cells never add runtime, alone or together.
@@ -38,6 +38,19 @@ pub proof fn nothing_outlasts_the_datasheet(sheet: Datasheet, conditions: Condit
 
   minutes = minutes_at(sheet, conditions.watts)
   product_falls(row.minutes, 1.0, minutes, share(conditions, 1.0))
+}
+
+// On a row, the runtime is the maker's figure times the shares that README.md states.
+pub proof fn deratings_are_as_stated(sheet: Datasheet, conditions: Conditions, row: Row) {
+  require is_answerable(sheet, conditions), sheet.rows.has(row), conditions.watts == row.watts
+
+  spec left = stated_share(conditions.celsius, conditions.age_months)
+
+  claim nameplate_runtime(sheet, conditions).minutes == row.minutes * left
+  claim runtime(sheet, conditions).minutes == row.minutes * (left * 0.8)
+
+  prove minutes_at(sheet, conditions.watts) == row.minutes
+  prove share(conditions, 1.0) == left and share(conditions, 0.8) == left * 0.8
 }
 
 pub proof fn nameplate_matches_the_datasheet(sheet: Datasheet, rated: Conditions, row: Row) {

@@ -14,6 +14,7 @@ pub fn combined_share(celsius: F64, months: F64, life_share: F64) -> F64 {
   require celsius.is_finite(), months >= 0.0, 0.0 <= life_share <= 1.0
 
   claim 0.0 <= result <= life_share
+  claim result == stated_share(celsius, months) * life_share
 
   temperature_share(celsius) * age_share(months) * life_share
 }
@@ -38,6 +39,14 @@ pub fn age_share(months: F64) -> F64 {
 
 // A string can't lose more than all of its runtime.
 fn share_left(loss: F64) -> F64 { max(1.0 - loss, 0.0) }
+
+// What README.md says is left after the temperature and the age. It repeats the figures, so that it
+// can't share a slip with the code's constants.
+pub spec fn stated_share(celsius: F64, months: F64) -> F64 {
+  for_temperature = 1.0 - 0.012 * (celsius - 25.0).abs()
+  for_age = 1.0 - 0.003 * months
+  if for_temperature > 0.0 and for_age > 0.0 { for_temperature * for_age } else { 0.0 }
+}
 
 // Whether one room is at least as far from 25 °C as another, on the same side of it or not.
 pub spec fn is_as_far(harsh: F64, mild: F64) -> Bool {
