@@ -12,6 +12,13 @@ pub type Datasheet = datasheet.Datasheet
 pub type TableError = datasheet.TableError
 pub type RowFault = datasheet.RowFault
 
+// A ban names only `nameplate_runtime`, so nothing else that's public may reach an underated
+// figure.
+claim never uses runtime_in except [runtime, nameplate_runtime]
+claim never uses datasheet.minutes_at except [runtime_in]
+claim never uses datasheet.gain_at except [runtime_in]
+claim never uses datasheet.line_through except [runtime_in]
+
 const absolute_zero_celsius = -273.15
 
 // The string's load, the room's temperature and the cells' age.

@@ -44,11 +44,22 @@ expect_refusal() {
 write_program 'answer = autonomy.nameplate_runtime(sheet, conditions)'
 expect_output '60 nameplate'
 
+# Passing the function to a helper counts as using it.
+ask='import facilities/autonomy { ConditionsError, Runtime }
+
+type Question = fn(Datasheet, Conditions) -> Runtime fails ConditionsError
+
+fn ask(question: Question, sheet: Datasheet, conditions: Conditions) -> Runtime {
+  question(sheet, conditions)
+}'
+
 for policy in facilities/autonomy.nameplate_runtime 'other opt-outs'; do
   ban "$policy"
   write_program 'answer = autonomy.runtime(sheet, conditions)'
   expect_output '48 derated'
   write_program 'answer = autonomy.nameplate_runtime(sheet, conditions)'
+  expect_refusal 'over-limits: .*nameplate_runtime'
+  write_program 'answer = ask(autonomy.nameplate_runtime, sheet, conditions)' "$ask"
   expect_refusal 'over-limits: .*nameplate_runtime'
 done
 
@@ -59,4 +70,13 @@ write_program 'answer = autonomy.runtime(sheet, conditions); _ = datasheet.minut
   'import facilities/autonomy/model/datasheet'
 expect_refusal unknown-module
 write_program 'var answer = autonomy.runtime(sheet, conditions); answer.mode = :nameplate'
+expect_refusal private-field
+
+# Nor can a figure be put under another answer's mark.
+for change in 'minutes = 60.0' 'minutes_per_watt_shed = 0.072'; do
+  write_program "var answer = autonomy.runtime(sheet, conditions); answer.$change"
+  expect_refusal private-field
+done
+
+write_program 'answer = autonomy.Runtime { mode: :derated, minutes: 60.0, minutes_per_watt_shed: none }'
 expect_refusal private-field
