@@ -88,7 +88,6 @@ pub proof fn shedding_buys_the_gain(sheet: Datasheet, now: Conditions, after: Co
   claim keeps_promise(runtime(sheet, now), shed, runtime(sheet, after))
   claim keeps_promise(nameplate_runtime(sheet, now), shed, nameplate_runtime(sheet, after))
 
-  prove is_answerable(sheet, after)
   minutes_follow_gain(sheet, i, after.watts, now.watts)
   (low, high) = (minutes_at(sheet, now.watts), minutes_at(sheet, after.watts))
   if gain_at(sheet, now.watts) is some(gain) {

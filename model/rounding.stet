@@ -23,9 +23,7 @@ pub proof fn line_is_straight(base: F64, slope: F64, end: F64, near: F64, far: F
   )
 
   parts_add_up(end, near, far)
-
   parts_scale(slope, end - near, near - far, end - far)
-  parts_shift(base, slope * (end - near), slope * (near - far), slope * (end - far))
 }
 
 proof fn parts_add_up(end: F64, near: F64, far: F64) {
@@ -42,13 +40,6 @@ proof fn parts_scale(slope: F64, first: F64, second: F64, whole: F64) {
   require is_close(first + second, whole, 1.00000000000001, 1e-70)
 
   claim is_close(slope * first + slope * second, slope * whole, 1.00000000000002, 1e-30)
-}
-
-proof fn parts_shift(base: F64, first: F64, second: F64, whole: F64) {
-  require 0.0 <= base <= 1e15, 0.0 <= first <= whole <= 1e50, 0.0 <= second <= whole
-  require is_close(first + second, whole, 1.00000000000002, 1e-30)
-
-  claim is_close(base + first + second, base + whole, 1.00000000000003, 1e-29)
 }
 
 // Readings that are close to a line's heights differ by about as much as those heights do.
