@@ -70,8 +70,10 @@ These hold for every input, in both modes, with floating-point rounding counted.
 This one has limits on its input, since the prover needs them to bound a rounding error.
 - Shedding any load, all the way down to the next lighter row, buys what the gain promised. The runtime afterward is the runtime before plus the gain times the watts shed, to within one part in 10^12, plus 10^-20 minutes. The proof covers two rows whose loads and runtimes are at most 10^15, and whose loads are at least 10^-15 W apart.
 
+The proofs are about the library's arithmetic. They don't show that real cells follow a straight line between rows, or lose runtime at these rates.
+
 ## What the compiler checks
-- Every runtime and gain that the package reads from a table leaves through `runtime` or `nameplate_runtime`. A new public function or method that reached the table's readers another way wouldn't build. That doesn't cover code that does its own arithmetic on `sheet.rows`, which are the figures that you passed in.
+- Only `runtime` and `nameplate_runtime` lead to the code that reads between a table's rows, so a new public function or method that called it to get around a ban wouldn't build. That doesn't cover code that works a figure out afresh from `sheet.rows`, which are the rows that you passed in.
 
 ## What's only tested
 - That shedding buys what the gain promised between rows that are beyond those limits, from the smallest float to the largest. There it's tested to one part in 10^12, plus 2 × 10^-14 minutes.
