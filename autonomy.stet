@@ -18,6 +18,7 @@ claim never uses runtime_in except [runtime, nameplate_runtime]
 claim never uses datasheet.minutes_at except [runtime_in]
 claim never uses datasheet.gain_at except [runtime_in]
 claim never uses datasheet.line_through except [runtime_in]
+claim never uses datasheet.minutes_per_watt except [runtime_in, datasheet.fault_in]
 
 const absolute_zero_celsius = -273.15
 
