@@ -43,6 +43,8 @@ The table is read along a straight line between the two rows that bracket the lo
 
 **These are general planning figures for lead-acid cells, and not your maker's.** NOTES.md lists them as an open question.
 
+**Pass in every row that the maker gives.** A real discharge curve sags below the straight line, so rows that are far apart overstate the runtime between them, even after derating. Without its middle row, the example's table gives a derated 34 minutes at 1000 W, where that row says 24 for a new string.
+
 `minutes_per_watt_shed` is the slope of the derated runtime toward lighter loads, and holds down to the table's next lighter row. At the table's lightest load it's none.
 
 ## Nameplate mode
@@ -51,18 +53,20 @@ The table is read along a straight line between the two rows that bracket the lo
     limits
       nobody may use facilities/autonomy.nameplate_runtime
 
-`nobody may use other opt-outs` bans it too.
+`nobody may use other opt-outs` bans it too. If your project has `limits` blocks for particular programs or pages, put the line in each block, and see that every program has one, since a ban covers only what its block does.
+
+A ban stops the call. It can't stop a program from reading the rows that it passed in, or from dividing an answer by 0.8.
 
 ## What's proved
 These hold for every input, in both modes, with floating-point rounding counted.
 - A table is accepted exactly when it meets the rules above, and a refusal names its first bad row and a fault that the row really has.
 - Conditions are refused only for the reasons above, and always for those. The reason that's given is true of them, and a refused load comes with the table's real lightest and heaviest loads.
-- No call panics.
+- No call panics. If your program says `must not panic`, also write `claim never panics` in the function that calls `runtime`, or its release is refused.
 - Runtime never rises as the load grows, the room moves away from 25 °C in either direction, or the cells age.
 - A load inside the table is read from the two rows that bracket it, and so is the gain per watt.
 - The runtime and the gain are that reading times the shares in the table above, at exactly those rates.
 - The derated runtime is never negative, and never above the nameplate runtime.
-- No runtime is above the maker's figure for that load or a lighter one, and no derated runtime is above 80% of it.
+- No runtime is above that of a row with the same load or a lighter one, and no derated runtime is above 80% of that row's.
 - At 25 °C and 0 months, nameplate mode gives each row's own runtime.
 - Each answer is marked with the mode that was asked for.
 - The gain per watt is finite and never negative, and is missing only at the lightest load.
@@ -73,7 +77,7 @@ This one has limits on its input, since the prover needs them to bound a roundin
 The proofs are about the library's arithmetic. They don't show that real cells follow a straight line between rows, or lose runtime at these rates.
 
 ## What the compiler checks
-- Only `runtime` and `nameplate_runtime` lead to the code that reads between a table's rows, so a new public function or method that called it to get around a ban wouldn't build. That doesn't cover code that works a figure out afresh from `sheet.rows`, which are the rows that you passed in.
+- Only `runtime` and `nameplate_runtime` give out what the library reads between a table's rows, whether a runtime or a slope. A new public function or method that called that code to get around a ban wouldn't build (test/routes.sh tries it). That doesn't cover one that works a figure out afresh from `sheet.rows`.
 
 ## What's only tested
 - That shedding buys what the gain promised between rows that are beyond those limits, from the smallest float to the largest. There it's tested to one part in 10^12, plus 2 × 10^-14 minutes.
