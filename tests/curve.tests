@@ -16,3 +16,19 @@ test "a row that's left out gets a derated runtime below the maker's figure" {
   sheet = Datasheet.new([makers_rows[0], makers_rows[2]])
   expect autonomy.runtime(sheet, at(1000.0)).minutes < 24.0
 }
+
+// A real string's runtime falls about as a power of its load (Peukert's law). This one has an
+// exponent from 1 to 1.5, and the library sees two of its rows, up to four times the load apart.
+test "a derated runtime never outlasts a new string" (size: u16, sag: u8, gap: u8, along: u8) {
+  lighter = Row { watts: 1.0 + F64(size), minutes: 60.0 }
+  exponent = 1.0 + F64(sag) / 510.0
+  width = lighter.watts * 3.0 * (1.0 + F64(gap)) / 256.0
+  heavier = by_power_law(lighter, exponent, lighter.watts + width)
+  unseen = by_power_law(lighter, exponent, lighter.watts + width * F64(along) / 256.0)
+  sheet = Datasheet.new([lighter, heavier])
+  expect autonomy.runtime(sheet, at(unseen.watts)).minutes <= unseen.minutes
+}
+
+fn by_power_law(known: Row, exponent: F64, watts: F64) -> Row {
+  Row { watts, minutes: known.minutes * (known.watts / watts).pow(exponent) }
+}

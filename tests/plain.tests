@@ -1,23 +1,33 @@
-// Compares the package with a plain version that's written from SPEC.md and NOTES.md.
+// Compares the package with a plain version that's written from SPEC.md and README.md.
+
+import extra/dual
 
 import autonomy { Conditions, Datasheet, Row }
 
-fn plain_minutes(rows: [Row], conditions: Conditions) -> F64 {
+// Reads the energy along a straight line between two rows, and divides it by the load.
+fn plain_curve<T: Float>(low: Row, high: Row, watts: T) -> T {
+  along = (watts - low.watts) / (high.watts - low.watts)
+  (low.watts * low.minutes * (1.0 - along) + high.watts * high.minutes * along) / watts
+}
+
+// Returns the nameplate runtime, and its slope toward lighter loads.
+fn plain_answer(rows: [Row], conditions: Conditions) -> (F64, F64) {
   Conditions { watts, celsius, age_months } = conditions
-  var minutes = rows[0].minutes
+  var minutes = rows[0].minutes, gain = 0.0
   for i in 1..rows.size {
     (low, high) = (rows[i - 1], rows[i])
-    if low.watts <= watts <= high.watts {
-      along = (watts - low.watts) / (high.watts - low.watts)
-      minutes = low.minutes * (1.0 - along) + high.minutes * along
+    if low.watts < watts <= high.watts {
+      minutes = plain_curve(low, high, watts)
+      gain = dual.derivative<F64>(shed => plain_curve(low, high, watts - shed), 0.0)
     }
   }
 
+  var left = 1.0
   for percent_lost in [1.2 * (celsius - 25.0).abs(), 0.3 * age_months] {
-    minutes = if percent_lost < 100.0 { minutes * (100.0 - percent_lost) / 100.0 } else { 0.0 }
+    left = if percent_lost < 100.0 { left * (100.0 - percent_lost) / 100.0 } else { 0.0 }
   }
 
-  minutes
+  (minutes * left, gain * left)
 }
 
 // Each step adds at least 0.1 W, and may take some runtime away.
@@ -39,15 +49,15 @@ test "runtimes and gains match the plain version" (steps: List<(u8, u8)>, drift:
   rows = rows_from(steps)
   sheet = Datasheet.new(rows)
   for i, row in rows {
-    for watts in [row.watts, if i == 0 { row.watts } else { row.watts - 0.04 }] {
+    width = if i == 0 { 0.0 } else { row.watts - rows[i - 1].watts }
+    for watts in [row.watts, row.watts - min(width, 0.04), row.watts - width * 0.7] {
       now = Conditions { watts, celsius: 25.0 + F64(drift) / 1.5, age_months: F64(age) * 1.5 }
-      answer = autonomy.runtime(sheet, now)
-      expect is_near(answer.minutes, plain_minutes(rows, now) * 0.8)
-      expect is_near(autonomy.nameplate_runtime(sheet, now).minutes, plain_minutes(rows, now))
-      expect (answer.minutes_per_watt_shed is none) == (i == 0)
-      if answer.minutes_per_watt_shed is some(gain) {
-        after_shedding = plain_minutes(rows, Conditions { ..now, watts: watts - 0.05 }) * 0.8
-        expect is_near(answer.minutes + gain * 0.05, after_shedding)
+      (minutes, slope) = plain_answer(rows, now)
+      (derated, rated) = (autonomy.runtime(sheet, now), autonomy.nameplate_runtime(sheet, now))
+      for (answer, share) in [(derated, 0.8), (rated, 1.0)] {
+        expect is_near(answer.minutes, minutes * share)
+        expect (answer.minutes_per_watt_shed is none) == (i == 0)
+        if answer.minutes_per_watt_shed is some(gain) { expect is_near(gain, slope * share) }
       }
     }
   }
