@@ -15,9 +15,9 @@ fn main() {
   ])
 
   answer = autonomy.runtime(sheet, Conditions { watts: 750, celsius: 30, age_months: 24 })
-  Console.print("{answer.minutes.to_fixed(1)} minutes")  // 29.3 minutes
+  Console.print("{answer.minutes.to_fixed(1)} minutes")  // 25.1 minutes
   if answer.minutes_per_watt_shed is some(gain) {
-    Console.print("each watt shed buys {gain.to_fixed(3)} minutes")  // 0.050
+    Console.print("each watt shed buys {gain.to_fixed(3)} minutes")  // 0.045
   }
 }
 ```
@@ -30,10 +30,10 @@ demo/main.stet is a longer example. To build it here, run `stet build demo/main.
 | `runtime(sheet, conditions)` | Returns `minutes`, `minutes_per_watt_shed` and `mode` | A load outside the table, a temperature below absolute zero, a negative age, a NaN or an infinity |
 | `nameplate_runtime(sheet, conditions)` | The same, without the end-of-life derating | The same |
 
-Loads have to strictly increase, and runtimes must never increase. Each load is above 0 and each runtime is 0 or more. Both have to be finite, as does the slope between two rows.
+Loads have to strictly increase, and runtimes must never increase. Each load is above 0 and each runtime is 0 or more. Both have to be finite, as does the gain per watt between two rows, which is largest at the lighter one.
 
 ## How a runtime is worked out
-The table is read along a straight line between the two rows that bracket the load. That figure is multiplied by three shares, none of which goes below 0:
+Between the two rows that bracket the load, the energy that the string delivers (watts times minutes) is read along a straight line, and divided by the load. A load that's on a row gets exactly that row's runtime. That figure is multiplied by three shares, none of which goes below 0:
 
 | For | Share that's left |
 |-|-|
@@ -43,9 +43,9 @@ The table is read along a straight line between the two rows that bracket the lo
 
 **These are general planning figures for lead-acid cells, and not your maker's.** NOTES.md lists them as an open question.
 
-**Pass in every row that the maker gives.** A real discharge curve sags below the straight line, so rows that are far apart overstate the runtime between them, even after derating. Without its middle row, the example's table gives a derated 34 minutes at 1000 W, where that row says 24 for a new string.
+**Pass in every row that the maker gives.** A runtime between rows is an estimate, and can be a little above the maker's own figure, or more where the rows are far apart. Without its middle row, the example's table gives a new string 25.3 minutes at 1000 W (20.3 derated), where that row says 24.
 
-`minutes_per_watt_shed` is the slope of the derated runtime toward lighter loads, and holds down to the table's next lighter row. At the table's lightest load it's none.
+`minutes_per_watt_shed` is the slope of the runtime at the load, toward lighter loads, and is derated as the runtime is. On a row it comes from that row and the next lighter one, and at the table's lightest load it's none. It grows as load is shed, so shedding as far as the next lighter row buys **at least** the gain times the watts shed, apart from rounding.
 
 ## Nameplate mode
 `nameplate_runtime` is for comparing results with a datasheet, and not for sizing a string. It's marked as an opt-out, and its answers have the mode `:nameplate`. To ban it, put this in your project's package.stet, and a program that calls it won't build:
@@ -71,16 +71,15 @@ These hold for every input, in both modes, with floating-point rounding counted.
 - Each answer is marked with the mode that was asked for.
 - The gain per watt is finite and never negative, and is missing only at the lightest load.
 
-This one has limits on its input, since the prover needs them to bound a rounding error.
-- Shedding any load, all the way down to the next lighter row, buys what the gain promised. The runtime afterward is the runtime before plus the gain times the watts shed, to within one part in 10^12, plus 10^-20 minutes. The proof covers two rows whose loads and runtimes are at most 10^15, and whose loads are at least 10^-15 W apart.
-
-The proofs are about the library's arithmetic. They don't show that real cells follow a straight line between rows, or lose runtime at these rates.
+The proofs are about the library's arithmetic. They don't show that real cells follow this curve between rows, or lose runtime at these rates.
 
 ## What the compiler checks
 - Only `runtime` and `nameplate_runtime` give out what the library reads between a table's rows, whether a runtime or a slope. A new public function or method that called that code to get around a ban wouldn't build (test/routes.sh tries it). That doesn't cover one that works a figure out afresh from `sheet.rows`.
 
 ## What's only tested
-- That shedding buys what the gain promised between rows that are beyond those limits, from the smallest float to the largest. There it's tested to one part in 10^12, plus 2 × 10^-14 minutes.
+- That shedding load, as far as the next lighter row, buys at least what the gain promised. It's tested on rows from the smallest float to the largest, to one part in 10^12, plus 2 × 10^-14 minutes.
+- That the reading between two rows is the energy's straight line divided by the load, and that the gain is its slope. The code and its claims use a rearranged formula, which tests/plain.tests compares with those words.
+- That a derated runtime doesn't outlast a new string whose runtime falls as a power of its load, for powers from 1 to 1.5 and rows up to four times the load apart.
 - Which reason a refusal gives when several are true.
 - The wording of every refusal, word for word.
 - That a site's ban stops a build, that the package's private parts can't be used to get around it, and that a caller can't make or change an answer (test/policy.sh).

@@ -17,8 +17,8 @@ pub type RowFault = datasheet.RowFault
 claim never uses runtime_in except [runtime, nameplate_runtime]
 claim never uses datasheet.minutes_at except [runtime_in]
 claim never uses datasheet.gain_at except [runtime_in]
-claim never uses datasheet.line_through except [runtime_in]
-claim never uses datasheet.minutes_per_watt except [runtime_in, datasheet.fault_in]
+claim never uses datasheet.interpolate except [runtime_in]
+claim never uses datasheet.steepest_gain except [runtime_in, datasheet.fault_in]
 
 const absolute_zero_celsius = -273.15
 
@@ -45,8 +45,8 @@ pub type Mode = derated | nameplate
 pub type Runtime {
   pub readonly mode: Mode,
   pub readonly minutes: F64,
-  // The minutes that each watt of shed load buys back, derated as `minutes` is. The rate holds down
-  // to the table's next lighter row. It's none at the lightest row, where the table runs out.
+  // The minutes that each watt of shed load buys back, derated as `minutes` is. Each watt buys at
+  // least this, down to the next lighter row. It's none at the lightest row, where the table ends.
   pub readonly minutes_per_watt_shed: F64?,
 }
 

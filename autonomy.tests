@@ -19,8 +19,8 @@ test "a new string at 25 °C is still derated for end of life" {
 }
 
 test "the three deratings multiply" {
-  // The table gives 42 minutes, and the shares are 0.8, 0.94 and 0.928.
-  expect is_near(runtime(sample(), at(750.0, each(20.0, 30.0), 24.0)).minutes, 29.309952)
+  // The table gives 36 minutes, and the shares are 0.8, 0.94 and 0.928.
+  expect is_near(runtime(sample(), at(750.0, each(20.0, 30.0), 24.0)).minutes, 25.122816)
 }
 
 test "two deratings that have both run out don't make a runtime" {
@@ -73,14 +73,14 @@ fn gain(conditions: Conditions) -> F64 {
   runtime(sample(), conditions).minutes_per_watt_shed else panic("there's a lighter row")
 }
 
-test "a shed watt buys the slope between the rows, derated as the runtime is" {
-  expect is_near(gain(at(750.0)), 0.072 * 0.8)
-  expect is_near(gain(at(750.0, 30.0, 24.0)), 0.072 * 0.8 * 0.94 * 0.928)
+test "a shed watt buys the slope at the load, derated as the runtime is" {
+  expect is_near(gain(at(750.0)), 0.064 * 0.8)
+  expect is_near(gain(at(750.0, 30.0, 24.0)), 0.064 * 0.8 * 0.94 * 0.928)
 }
 
 test "on a row, the gain is the slope toward the lighter row" {
-  expect is_near(gain(at(1000.0)), 0.072 * 0.8)
-  expect is_near(gain(at(2000.0)), 0.02 * 0.8)
+  expect is_near(gain(at(1000.0)), 0.036 * 0.8)
+  expect is_near(gain(at(2000.0)), 0.012 * 0.8)
 }
 
 test "shedding buys nothing where the table is level, or the string is spent" {
@@ -91,11 +91,11 @@ test "no gain is known at the table's lightest load" {
   expect runtime(sample(), at(500.0)).minutes_per_watt_shed is none
 }
 
-test "shedding load buys what was promised" {
+test "shedding load buys at least what was promised" {
   now = at(each(600.0, 1000.0, 1150.0, 1300.0, 2000.0), each(-5.0, 25.0, 41.5), each(0.0, 48.0))
   later = Conditions { ..now, watts: now.watts - 100.0 }
   bought = runtime(sample(), later).minutes - runtime(sample(), now).minutes
-  expect is_near(bought, 100.0 * gain(now))
+  expect bought >= 100.0 * gain(now)
 }
 
 test "each answer is marked with its mode" {
@@ -111,8 +111,8 @@ test "nameplate mode gives the datasheet's figures for a new string at 25 °C" {
 
 test "nameplate mode skips only the end-of-life derating" {
   answer = nameplate_runtime(sample(), at(750.0, 30.0, 24.0))
-  expect is_near(answer.minutes, 42.0 * 0.94 * 0.928)
-  expect answer.minutes_per_watt_shed is some(gain) and is_near(gain, 0.072 * 0.94 * 0.928)
+  expect is_near(answer.minutes, 36.0 * 0.94 * 0.928)
+  expect answer.minutes_per_watt_shed is some(gain) and is_near(gain, 0.064 * 0.94 * 0.928)
 }
 
 test "nameplate mode refuses what the default mode does" {

@@ -1,12 +1,11 @@
 // The rules that users rely on, stated of the package's public functions. This file is only here
 // for its proofs.
 
-import ./autonomy { Conditions, Datasheet, Row, Runtime, is_answerable, nameplate_runtime, runtime }
-import ./model/datasheet {
-  gain_at, is_ordinary_size, minutes_at, minutes_fall_with_load, minutes_follow_gain,
+import ./autonomy { Conditions, Datasheet, Row, is_answerable, nameplate_runtime, runtime }
+import ./model/datasheet { gain_at, minutes_at, minutes_fall_with_load }
+import ./model/derating {
+  combined_share, is_as_far, product_falls, share_falls, share_never_adds, stated_share,
 }
-import ./model/derating { combined_share, is_as_far, product_falls, share_falls, stated_share }
-import ./model/rounding { is_close, share_keeps_slope }
 
 // More load, a room further from 25 °C and older cells never add runtime, alone or together.
 pub proof fn harsher_never_lasts_longer(sheet: Datasheet, mild: Conditions, harsh: Conditions) {
@@ -79,45 +78,6 @@ pub proof fn shedding_never_costs_runtime(sheet: Datasheet, conditions: Conditio
   }
 }
 
-// Shedding any load, as far as the next lighter row, buys what the gain promised.
-pub proof fn shedding_buys_the_gain(sheet: Datasheet, now: Conditions, after: Conditions, i: Int) {
-  require is_shedding(sheet, now, after, i)
-
-  spec shed = now.watts - after.watts
-
-  claim keeps_promise(runtime(sheet, now), shed, runtime(sheet, after))
-  claim keeps_promise(nameplate_runtime(sheet, now), shed, nameplate_runtime(sheet, after))
-
-  minutes_follow_gain(sheet, i, after.watts, now.watts)
-  (low, high) = (minutes_at(sheet, now.watts), minutes_at(sheet, after.watts))
-  if gain_at(sheet, now.watts) is some(gain) {
-    (first, second) = (runtime(sheet, now), runtime(sheet, after))
-    share_keeps_promise(first, second, low, high, gain, shed, share(now, 0.8))
-
-    (rated_first, rated_second) = (nameplate_runtime(sheet, now), nameplate_runtime(sheet, after))
-    share_keeps_promise(rated_first, rated_second, low, high, gain, shed, share(now, 1.0))
-  }
-}
-
-// Whether only the load changes, from one between rows i - 1 and i to one that's no heavier and
-// still between them. It may end on the lighter row.
-spec fn is_shedding(sheet: Datasheet, now: Conditions, after: Conditions, i: Int) -> Bool {
-  is_answerable(sheet, now)
-    and 1 <= i < sheet.rows.size
-    and is_ordinary_size(sheet.rows[i - 1], sheet.rows[i])
-    and sheet.rows[i - 1].watts < now.watts <= sheet.rows[i].watts
-    and sheet.rows[i - 1].watts <= after.watts <= now.watts
-    and identical(after, Conditions { ..now, watts: after.watts })
-}
-
-// The promise may be out by one part in 10^12, and by 10^-20 minutes more for a runtime near zero.
-spec fn keeps_promise(now: Runtime, shed: F64, after: Runtime) -> Bool {
-  gain = now.minutes_per_watt_shed else return false
-  promised = now.minutes + gain * shed
-  promised <= 1.000000000001 * after.minutes + 1e-20
-    and after.minutes <= 1.000000000001 * promised + 1e-20
-}
-
 // Any of the three may also be the same in both.
 spec fn is_harsher(harsh: Conditions, mild: Conditions) -> Bool {
   harsh.watts >= mild.watts
@@ -156,31 +116,4 @@ proof fn scaled_minutes_fall(
     minutes_at(sheet, harsh.watts),
     share(harsh, life_share),
   )
-}
-
-// Two answers keep the promise if they're two readings of the table that do, scaled by one share.
-proof fn share_keeps_promise(
-  now: Runtime,
-  after: Runtime,
-  low: F64,
-  high: F64,
-  gain: F64,
-  shed: F64,
-  fraction: F64,
-) {
-  require 0.0 <= low <= 1e15, 0.0 <= high <= 1e15, 0.0 <= fraction <= 1.0
-  require 0.0 <= gain <= 1e31, 0.0 <= shed <= 1e15
-  require is_close(low + gain * shed, high, 1.0000000000001, 1e-28)
-  require now.minutes == low * fraction, after.minutes == high * fraction
-  require now.minutes_per_watt_shed is some(scaled) and scaled == gain * fraction
-
-  claim keeps_promise(now, shed, after)
-
-  share_keeps_slope(low, high, gain, shed, fraction)
-}
-
-proof fn share_never_adds(amount: F64, fraction: F64) {
-  require 0.0 <= amount < F64.infinity(), 0.0 <= fraction <= 1.0
-
-  claim 0.0 <= amount * fraction <= amount
 }

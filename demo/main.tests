@@ -6,10 +6,10 @@ test "the demo prints a runtime or a refusal for each load" {
   expect code == 0
   expect stdout.out.utf8_lossy().lines() == [
     "500 W: 41.9 minutes",
-    "750 W: 29.3 minutes",
-    "  each watt shed buys 0.050 minutes",
-    "1500 W: 11.2 minutes",
-    "  each watt shed buys 0.011 minutes",
+    "750 W: 25.1 minutes",
+    "  each watt shed buys 0.045 minutes",
+    "1500 W: 9.3 minutes",
+    "  each watt shed buys 0.010 minutes",
     "2500 W: the load is outside the runtime table, which goes from 500 W to 2000 W",
   ]
 }

@@ -3,9 +3,7 @@
 // What reads an underated runtime is a function here and not a method, since the package's users
 // can call a Datasheet's methods, and would have a way around a ban on nameplate mode.
 
-import extra/dual
-
-import ./rounding { equal_slopes, is_close, line_is_straight, readings_follow }
+import ./derating { product_falls, share_never_adds }
 
 // A new string at 25 °C carries a load of `watts` for `minutes`.
 pub data Row { watts: F64, minutes: F64 }
@@ -62,7 +60,7 @@ fn fault_in(row: Row, previous: Row?) -> RowFault? {
   lighter = try previous
   if row.watts <= lighter.watts { return :load_not_rising }
   if row.minutes > lighter.minutes { return :runtime_rising }
-  if not minutes_per_watt(lighter, row).is_finite() { return :too_steep }
+  if not steepest_gain(lighter, row).is_finite() { return :too_steep }
   none
 }
 
@@ -103,12 +101,12 @@ pub fn gain_at(sheet: Datasheet, watts: F64) -> F64? {
   claim if result is some(gain) { 0.0 <= gain < F64.infinity() }
   claim every i in 1..sheet.rows.size {
     if sheet.rows[i - 1].watts < watts <= sheet.rows[i].watts {
-      result is some(gain) and gain == slope(sheet.rows[i - 1], sheet.rows[i])
+      result is some(gain) and gain == slope(sheet.rows[i - 1], sheet.rows[i], watts)
     }
   }
 
   (lighter, heavier) = try bracket(sheet, watts)
-  dual.derivative<F64>(shed => line_through(lighter, heavier, watts - shed), 0.0)
+  gain_between(lighter, heavier, watts)
 }
 
 // Finds the rows on either side of a load. A load that's on a row is paired with the row before,
@@ -120,6 +118,10 @@ fn bracket(sheet: Datasheet, watts: F64) -> (Row, Row)? {
   if i == 0 { none } else { (sheet.rows[i - 1], sheet.rows[i]) }
 }
 
+// Reads the energy (watts times minutes) along a straight line, and divides it by the load.
+//
+// That's rearranged so that no energy is worked out, since it could overflow, and its rounding
+// could make the runtime rise with the load. Here both fractions only fall as the load grows.
 fn interpolate(lighter: Row, heavier: Row, watts: F64) -> F64 {
   proved require is_measurement(lighter), is_measurement(heavier), may_follow(lighter, heavier)
   proved require lighter.watts < watts <= heavier.watts
@@ -128,16 +130,37 @@ fn interpolate(lighter: Row, heavier: Row, watts: F64) -> F64 {
   claim if watts == heavier.watts { result == heavier.minutes }
   claim result == interpolated(lighter, heavier, watts)
 
-  // Rounding can lift the line a hair above the lighter row, and runtime would then rise with load.
-  min(line_through(lighter, heavier, watts), lighter.minutes)
+  way_back = (heavier.watts - watts) / (heavier.watts - lighter.watts)
+  extra_minutes = (lighter.minutes - heavier.minutes) * way_back * (lighter.watts / watts)
+  prove 0.0 <= way_back <= 1.0 and 0.0 <= lighter.watts / watts <= 1.0
+  proof share_never_adds(lighter.minutes - heavier.minutes, way_back)
+  proof share_never_adds((lighter.minutes - heavier.minutes) * way_back, lighter.watts / watts)
+
+  // However the sum rounds, it mustn't pass the lighter row, or runtime would rise with load.
+  min(heavier.minutes + extra_minutes, lighter.minutes)
 }
 
-fn line_through<T: Float>(lighter: Row, heavier: Row, watts: T) -> T {
-  heavier.minutes + minutes_per_watt(lighter, heavier) * (heavier.watts - watts)
+// The curve is a constant plus a multiple of 1 / watts, so its slope goes as 1 / watts².
+// extra/dual would find the same slope, but its steps overflow or vanish for extreme rows.
+fn gain_between(lighter: Row, heavier: Row, watts: F64) -> F64 {
+  proved require is_measurement(lighter), is_measurement(heavier), may_follow(lighter, heavier)
+  proved require lighter.watts < watts <= heavier.watts
+
+  claim 0.0 <= result < F64.infinity()
+  claim result == slope(lighter, heavier, watts)
+
+  steepest = steepest_gain(lighter, heavier)
+  load_ratio = lighter.watts / watts
+  proof share_never_adds(steepest, load_ratio)
+  proof share_never_adds(steepest * load_ratio, load_ratio)
+  steepest * load_ratio * load_ratio
 }
 
-fn minutes_per_watt(lighter: Row, heavier: Row) -> F64 {
-  (lighter.minutes - heavier.minutes) / (heavier.watts - lighter.watts)
+// The curve's slope where it meets the lighter row, in minutes per watt. The second factor is at
+// least 1 and always finite, so this only overflows if the slope itself is too large for a float.
+fn steepest_gain(lighter: Row, heavier: Row) -> F64 {
+  (lighter.minutes - heavier.minutes) / lighter.watts
+    * (heavier.watts / (heavier.watts - lighter.watts))
 }
 
 spec fn is_good_row(rows: [Row], i: Int) -> Bool {
@@ -156,7 +179,7 @@ spec fn has_fault(rows: [Row], i: Int, fault: RowFault) -> Bool {
       and is_measurement(rows[i])
       and rows[i].watts > rows[i - 1].watts
       and rows[i].minutes <= rows[i - 1].minutes
-      and not slope(rows[i - 1], rows[i]).is_finite()
+      and not steepest_slope(rows[i - 1], rows[i]).is_finite()
   }
 }
 
@@ -167,11 +190,15 @@ spec fn is_measurement(row: Row) -> Bool {
 spec fn may_follow(first: Row, second: Row) -> Bool {
   first.watts < second.watts
     and first.minutes >= second.minutes
-    and slope(first, second).is_finite()
+    and steepest_slope(first, second).is_finite()
 }
 
-spec fn slope(first: Row, second: Row) -> F64 {
-  (first.minutes - second.minutes) / (second.watts - first.watts)
+spec fn steepest_slope(first: Row, second: Row) -> F64 {
+  (first.minutes - second.minutes) / first.watts * (second.watts / (second.watts - first.watts))
+}
+
+spec fn slope(first: Row, second: Row, watts: F64) -> F64 {
+  steepest_slope(first, second) * (first.watts / watts) * (first.watts / watts)
 }
 
 spec fn is_ordered(rows: [Row]) -> Bool {
@@ -183,7 +210,9 @@ spec fn is_ordered(rows: [Row]) -> Bool {
 }
 
 spec fn interpolated(first: Row, second: Row, watts: F64) -> F64 {
-  min(second.minutes + slope(first, second) * (second.watts - watts), first.minutes)
+  way_back = (second.watts - watts) / (second.watts - first.watts)
+  extra_minutes = (first.minutes - second.minutes) * way_back * (first.watts / watts)
+  min(second.minutes + extra_minutes, first.minutes)
 }
 
 pub proof fn minutes_fall_with_load(sheet: Datasheet, lighter: F64, heavier: F64) {
@@ -191,77 +220,28 @@ pub proof fn minutes_fall_with_load(sheet: Datasheet, lighter: F64, heavier: F64
 
   claim minutes_at(sheet, heavier) <= minutes_at(sheet, lighter)
 
-  // Either a row lies between the two loads, or they're on the same line.
+  // Either a row lies between the two loads, or they're between the same two rows.
   i = sheet.rows.partition_point(row => row.watts < lighter)
   if heavier < sheet.rows[i].watts and i > 0 {
-    line_falls(sheet.rows[i - 1], sheet.rows[i], lighter, heavier)
+    curve_falls(sheet.rows[i - 1], sheet.rows[i], lighter, heavier)
   } else {
     // That row's runtime separates the two answers.
     prove minutes_at(sheet, heavier) <= sheet.rows[i].minutes <= minutes_at(sheet, lighter)
   }
 }
 
-proof fn line_falls(first: Row, second: Row, lighter: F64, heavier: F64) {
+proof fn curve_falls(first: Row, second: Row, lighter: F64, heavier: F64) {
   require is_measurement(first), is_measurement(second), may_follow(first, second)
   require first.watts < lighter <= heavier <= second.watts
 
   claim interpolated(first, second, heavier) <= interpolated(first, second, lighter)
-}
 
-// The sizes of two neighboring rows for which rounding errors are bounded by proof.
-pub spec fn is_ordinary_size(first: Row, second: Row) -> Bool {
-  first.minutes <= 1e15 and second.watts <= 1e15 and second.watts - first.watts >= 1e-15
-}
-
-// Between two rows, each watt that's shed adds the gain, apart from rounding.
-pub proof fn minutes_follow_gain(sheet: Datasheet, i: Int, lighter: F64, heavier: F64) {
-  require 1 <= i < sheet.rows.size, is_ordinary_size(sheet.rows[i - 1], sheet.rows[i])
-  require sheet.rows[i - 1].watts < heavier <= sheet.rows[i].watts
-  require sheet.rows[i - 1].watts <= lighter <= heavier
-  require sheet.covers(lighter), sheet.covers(heavier)
-
-  claim gain_at(sheet, heavier) is some(gain)
-    and 0.0 <= gain <= 1e31
-    and is_close(
-      minutes_at(sheet, heavier) + gain * (heavier - lighter),
-      minutes_at(sheet, lighter),
-      1.0000000000001,
-      1e-28,
-    )
-
-  (first, second) = (sheet.rows[i - 1], sheet.rows[i])
-  prove is_good_row(sheet.rows, i - 1) and is_good_row(sheet.rows, i)
-  reading_is_on_line(first, second, lighter, minutes_at(sheet, lighter))
-  reading_is_on_line(first, second, heavier, minutes_at(sheet, heavier))
-  line_is_straight(second.minutes, slope(first, second), second.watts, heavier, lighter)
-  readings_follow(
-    minutes_at(sheet, heavier),
-    minutes_at(sheet, lighter),
-    line(first, second, heavier),
-    line(first, second, lighter),
-    slope(first, second) * (heavier - lighter),
-  )
-
-  prove gain_at(sheet, heavier) is some(gain) and gain == slope(first, second)
-  if gain_at(sheet, heavier) is some(gain) {
-    equal_slopes(minutes_at(sheet, heavier), gain, slope(first, second), heavier - lighter)
-  }
-}
-
-spec fn line(first: Row, second: Row, watts: F64) -> F64 {
-  second.minutes + slope(first, second) * (second.watts - watts)
-}
-
-// A reading only leaves the line for the lighter row's own runtime, which the line all but meets.
-proof fn reading_is_on_line(first: Row, second: Row, watts: F64, reading: F64) {
-  require is_measurement(first), is_measurement(second), may_follow(first, second)
-  require is_ordinary_size(first, second), first.watts <= watts <= second.watts
-  require reading
-    == if watts == first.watts { first.minutes } else { interpolated(first, second, watts) }
-
-  claim 0.0 <= slope(first, second) <= 1e31, 0.0 <= line(first, second, watts) <= 1e51
-  claim is_close(reading, line(first, second, watts), 1.00000000000001, 1e-30)
-
-  prove line(first, second, watts) <= line(first, second, first.watts)
-  prove is_close(first.minutes, line(first, second, first.watts), 1.00000000000001, 1e-30)
+  (drop, width) = (first.minutes - second.minutes, second.watts - first.watts)
+  (far, near) = ((second.watts - lighter) / width, (second.watts - heavier) / width)
+  prove 0.0 <= near <= far <= 1.0
+  prove 0.0 <= first.watts / heavier <= first.watts / lighter <= 1.0
+  share_never_adds(drop, far)
+  share_never_adds(drop, near)
+  product_falls(drop, far, drop, near)
+  product_falls(drop * far, first.watts / lighter, drop * near, first.watts / heavier)
 }

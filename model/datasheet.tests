@@ -52,6 +52,10 @@ test "a row has to hold a real runtime" {
 
 test "a slope that overflows is refused" {
   expect Datasheet.new(rows_of([(1e-300, 1e300), (2e-300, 0.0)])) fails :bad_row(2, :too_steep)
+
+  // These overflow only near the lighter row, where the curve is steepest.
+  expect Datasheet.new(rows_of([(1e-300, 1e20), (1.0, 0.0)])) fails :bad_row(2, :too_steep)
+  expect Datasheet.new(rows_of([(1.0, F64.max_value()), (4.0, 0.0)])) fails :bad_row(2, :too_steep)
 }
 
 test "a refusal says which row, and why" {
@@ -90,15 +94,15 @@ test "a load on a row gets that row's runtime" {
 }
 
 test "a load between rows is read from the pair around it" {
-  expect minutes_at(sample(), 600.0) == 53.75
+  expect minutes_at(sample(), 625.0) == 29_687.5 / 625.0
   expect minutes_at(sample(), 1050.0) == 28.75
-  expect minutes_at(sample(), 1600.0) == 20.9375
+  expect minutes_at(sample(), 1600.0) == 29_593.75 / 1600.0
 }
 
 test "rounding doesn't lift the runtime just past a row" {
-  lighter = Row { watts: 100.0, minutes: 60.0 }
-  heavier = Row { watts: 500.0, minutes: 4.0 }
-  just_past = F64.from_bits(lighter.watts.bits() + 1)
-  expect line_through(lighter, heavier, just_past) > lighter.minutes
-  expect minutes_at(Datasheet.new([lighter, heavier]), just_past) == lighter.minutes
+  // In floats, 0.3 + (0.9 - 0.3) is above 0.9.
+  (longer, shorter) = each((60.0, 4.0), (0.9, 0.3))
+  sheet = Datasheet.new(rows_of([(100.0, longer), (500.0, shorter)]))
+  just_past = F64.from_bits(F64(100.0).bits() + 1)
+  expect longer - 1e-13 < minutes_at(sheet, just_past) <= longer
 }

@@ -103,3 +103,9 @@ pub proof fn product_falls(amount: F64, share: F64, lower_amount: F64, lower_sha
 
   prove lower_amount * lower_share <= amount * lower_share
 }
+
+pub proof fn share_never_adds(amount: F64, fraction: F64) {
+  require 0.0 <= amount < F64.infinity(), 0.0 <= fraction <= 1.0
+
+  claim 0.0 <= amount * fraction <= amount
+}

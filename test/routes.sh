@@ -38,6 +38,6 @@ expect_method_refusal() {
 
 expect_method_refusal minutes_at 'minutes_at(self, @heaviest_watts())'
 expect_method_refusal gain_at 'gain_at(self, @heaviest_watts())'
-expect_method_refusal line_through 'interpolate(@rows[0], @rows[1], @rows[1].watts)'
-expect_method_refusal line_through 'line_through(@rows[0], @rows[1], @rows[1].watts)'
-expect_method_refusal minutes_per_watt 'minutes_per_watt(@rows[0], @rows[1])'
+expect_method_refusal interpolate 'interpolate(@rows[0], @rows[1], @rows[1].watts)'
+expect_method_refusal steepest_gain 'steepest_gain(@rows[0], @rows[1])'
+expect_method_refusal steepest_gain 'gain_between(@rows[0], @rows[1], @rows[1].watts)'

@@ -1,6 +1,6 @@
 // Checks the runtimes that are read between a table's rows.
 
-import autonomy { Conditions, Datasheet, Row }
+import autonomy { Conditions, Datasheet, Row, Runtime }
 
 const makers_rows: List<Row> = [
   Row { watts: 500.0, minutes: 60.0 },
@@ -12,9 +12,57 @@ fn at(watts: F64, celsius: F64 = 25.0, age_months: F64 = 0.0) -> Conditions {
   Conditions { watts, celsius, age_months }
 }
 
+// The minutes and the gain, to six places.
+fn figures(answer: Runtime) -> Text {
+  gain = answer.minutes_per_watt_shed.map(minutes => minutes.to_fixed(6)) else "none"
+  "{answer.minutes.to_fixed(6)} {gain}"
+}
+
 test "a row that's left out gets a derated runtime below the maker's figure" {
   sheet = Datasheet.new([makers_rows[0], makers_rows[2]])
   expect autonomy.runtime(sheet, at(1000.0)).minutes < 24.0
+  expect figures(autonomy.runtime(sheet, at(1000.0))) == "20.266667 0.027733"
+  expect figures(autonomy.nameplate_runtime(sheet, at(1000.0))) == "25.333333 0.034667"
+}
+
+test "halfway between two rows, the energy is halfway between theirs" {
+  sheet = Datasheet.new(makers_rows)
+  expect figures(autonomy.nameplate_runtime(sheet, at(1500.0))) == "13.333333 0.014222"
+  expect figures(autonomy.runtime(sheet, at(1500.0))) == "10.666667 0.011378"
+}
+
+test "the curve and its gain are derated alike" {
+  sheet = Datasheet.new(makers_rows)
+  expect figures(autonomy.runtime(sheet, at(750.0, 30.0, 24.0))) == "25.122816 0.044663"
+  expect figures(autonomy.nameplate_runtime(sheet, at(750.0, 30.0, 24.0))) == "31.403520 0.055828"
+  expect figures(autonomy.runtime(sheet, at(500.0, 70.0))) == "22.080000 none"
+}
+
+test "a row gets its own runtime, and the gain toward the next lighter row" {
+  sheet = Datasheet.new(makers_rows)
+  middle = autonomy.nameplate_runtime(sheet, at(1000.0))
+  expect middle.minutes == 24.0 and figures(middle) == "24.000000 0.036000"
+  lightest = autonomy.nameplate_runtime(sheet, at(500.0))
+  expect lightest.minutes == 60.0 and lightest.minutes_per_watt_shed is none
+}
+
+test "shedding 400 W buys more than the 2.56 minutes that were promised" {
+  sheet = Datasheet.new(makers_rows)
+  expect figures(autonomy.runtime(sheet, at(2000.0))) == "6.400000 0.006400"
+  expect autonomy.runtime(sheet, at(1600.0)).minutes.to_fixed(6) == "9.600000"
+}
+
+test "a table may stay level, and then fall to nothing" {
+  sheet = Datasheet.new([
+    Row { watts: 100.0, minutes: 30.0 },
+    Row { watts: 200.0, minutes: 30.0 },
+    Row { watts: 400.0, minutes: 0.0 },
+  ])
+
+  level = autonomy.nameplate_runtime(sheet, at(150.0))
+  expect level.minutes == 30.0 and level.minutes_per_watt_shed == 0.0
+  expect figures(autonomy.nameplate_runtime(sheet, at(250.0))) == "18.000000 0.192000"
+  expect figures(autonomy.nameplate_runtime(sheet, at(400.0))) == "0.000000 0.075000"
 }
 
 // A real string's runtime falls about as a power of its load (Peukert's law). This one has an

@@ -74,9 +74,9 @@ test "a table of 100,000 rows is read at every row" {
 
 test "the largest numbers don't overflow" {
   top = F64.max_value()
-  sheet = Datasheet.new([Row { watts: 1.0, minutes: top }, Row { watts: 4.0, minutes: 0.0 }])
-  watts = F64.from_bits(F64(1.0).bits() + 1)
+  sheet = Datasheet.new([Row { watts: 2.0, minutes: top }, Row { watts: 8.0, minutes: 0.0 }])
+  watts = F64.from_bits(F64(2.0).bits() + 1)
   answer = autonomy.nameplate_runtime(sheet, Conditions { watts, celsius: 25.0, age_months: 0.0 })
   expect is_near(answer.minutes, top)
-  expect answer.minutes_per_watt_shed == top / 3.0
+  expect answer.minutes_per_watt_shed is some(gain) and is_near(gain, top / 1.5)
 }

@@ -10,16 +10,26 @@ fn answer_in(mode: Mode, sheet: Datasheet, conditions: Conditions) -> Runtime {
   }
 }
 
+// Takes halves of runtimes, so that they can't overflow. The fixed part of the tolerance is for a
+// slope that's too small for a float to hold in full.
+fn is_at_most(a: F64, b: F64) -> Bool { a - b <= 1e-12 * b + 1e-14 }
+
+// The gain grows as load is shed, so what's bought lies between what the gains before and after
+// come to. The first is the promise, and the second shows that the gain isn't needlessly low.
 fn keeps_promise(sheet: Datasheet, now: Conditions, reduced_watts: F64) -> Bool {
   Mode.all.all(mode => {
     before = answer_in(mode, sheet, now)
     after = answer_in(mode, sheet, Conditions { ..now, watts: reduced_watts })
+    shed = now.watts - reduced_watts
     gain = before.minutes_per_watt_shed else return false
+    if not is_at_most(before.minutes / 2.0 + gain / 2.0 * shed, after.minutes / 2.0) {
+      return false
+    }
 
-    // Each side is halved so that it can't overflow. The fixed part of the tolerance is for a slope
-    // that's too small for a float to hold in full.
-    promised = before.minutes / 2.0 + gain / 2.0 * (now.watts - reduced_watts)
-    (promised - after.minutes / 2.0).abs() <= 1e-12 * (after.minutes / 2.0) + 1e-14
+    // On the lighter row, the gain comes from another pair of rows.
+    if sheet.rows.any(row => row.watts == reduced_watts) { return true }
+    later_gain = after.minutes_per_watt_shed else return false
+    is_at_most(after.minutes / 2.0, before.minutes / 2.0 + later_gain / 2.0 * shed)
   })
 }
 
