@@ -67,7 +67,8 @@ These hold for every input, in both modes, with floating-point rounding counted.
 - The runtime and the gain are that reading times the shares in the table above, at exactly those rates.
 - The derated runtime is never negative, and never above the nameplate runtime.
 - No runtime is above that of a row with the same load or a lighter one, and no derated runtime is above 80% of that row's.
-- At 25 °C and 0 months, nameplate mode gives each row's own runtime.
+- Between two rows, no runtime is above the straight line between theirs, as that's worked out in floats.
+- At 25 °C and 0 months, nameplate mode gives each row's own runtime, and gives it for every load between two rows that share it.
 - Each answer is marked with the mode that was asked for.
 - The gain per watt is finite and never negative, and is missing only at the lightest load.
 

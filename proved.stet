@@ -2,7 +2,9 @@
 // for its proofs.
 
 import ./autonomy { Conditions, Datasheet, Row, is_answerable, nameplate_runtime, runtime }
-import ./model/datasheet { gain_at, minutes_at, minutes_fall_with_load }
+import ./model/datasheet {
+  gain_at, minutes_at, minutes_fall_with_load, minutes_stay_under_line, straight_line,
+}
 import ./model/derating {
   combined_share, is_as_far, product_falls, share_falls, share_never_adds, stated_share,
 }
@@ -39,6 +41,21 @@ pub proof fn nothing_outlasts_the_datasheet(sheet: Datasheet, conditions: Condit
   product_falls(row.minutes, 1.0, minutes, share(conditions, 1.0))
 }
 
+// Between rows i - 1 and i, no answer is above the straight line between their runtimes.
+pub proof fn nothing_outlasts_the_straight_line(sheet: Datasheet, conditions: Conditions, i: Int) {
+  require is_answerable(sheet, conditions), 1 <= i < sheet.rows.size
+  require sheet.rows[i - 1].watts < conditions.watts <= sheet.rows[i].watts
+
+  spec line = straight_line(sheet.rows[i - 1], sheet.rows[i], conditions.watts)
+
+  claim nameplate_runtime(sheet, conditions).minutes <= line
+  claim runtime(sheet, conditions).minutes <= line
+
+  minutes_stay_under_line(sheet, i, conditions.watts)
+  share_never_adds(minutes_at(sheet, conditions.watts), share(conditions, 1.0))
+  share_never_adds(minutes_at(sheet, conditions.watts), share(conditions, 0.8))
+}
+
 // On a row, the runtime is the maker's figure times the shares that README.md states.
 pub proof fn deratings_are_as_stated(sheet: Datasheet, conditions: Conditions, row: Row) {
   require is_answerable(sheet, conditions), sheet.rows.has(row), conditions.watts == row.watts
@@ -63,6 +80,17 @@ pub proof fn nameplate_matches_the_datasheet(sheet: Datasheet, rated: Conditions
   prove is_answerable(sheet, rated)
   prove share(rated, 1.0) == 1.0
   prove minutes_at(sheet, rated.watts) == row.minutes
+}
+
+pub proof fn level_rows_stay_level(sheet: Datasheet, rated: Conditions, first: Row, second: Row) {
+  require sheet.rows.has(first), sheet.rows.has(second), first.minutes == second.minutes
+  require first.watts <= rated.watts <= second.watts, rated.celsius == 25.0, rated.age_months == 0.0
+
+  claim nameplate_runtime(sheet, rated).minutes == first.minutes
+
+  prove is_answerable(sheet, rated)
+  prove share(rated, 1.0) == 1.0
+  prove minutes_at(sheet, rated.watts) == first.minutes
 }
 
 pub proof fn shedding_never_costs_runtime(sheet: Datasheet, conditions: Conditions) {

@@ -245,3 +245,31 @@ proof fn curve_falls(first: Row, second: Row, lighter: F64, heavier: F64) {
   product_falls(drop, far, drop, near)
   product_falls(drop * far, first.watts / lighter, drop * near, first.watts / heavier)
 }
+
+// The straight line between two rows' runtimes.
+pub spec fn straight_line(first: Row, second: Row, watts: F64) -> F64 {
+  second.minutes
+    + (first.minutes - second.minutes) * ((second.watts - watts) / (second.watts - first.watts))
+}
+
+pub proof fn minutes_stay_under_line(sheet: Datasheet, i: Int, watts: F64) {
+  require sheet.covers(watts), 1 <= i < sheet.rows.size
+  require sheet.rows[i - 1].watts < watts <= sheet.rows[i].watts
+
+  claim minutes_at(sheet, watts) <= straight_line(sheet.rows[i - 1], sheet.rows[i], watts)
+
+  prove is_good_row(sheet.rows, i - 1) and is_good_row(sheet.rows, i)
+
+  curve_sags(sheet.rows[i - 1], sheet.rows[i], watts)
+}
+
+proof fn curve_sags(first: Row, second: Row, watts: F64) {
+  require is_measurement(first), is_measurement(second), may_follow(first, second)
+  require first.watts < watts <= second.watts
+
+  claim interpolated(first, second, watts) <= straight_line(first, second, watts)
+
+  way_back = (second.watts - watts) / (second.watts - first.watts)
+  share_never_adds(first.minutes - second.minutes, way_back)
+  share_never_adds((first.minutes - second.minutes) * way_back, first.watts / watts)
+}
