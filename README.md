@@ -81,6 +81,7 @@ The proofs are about the library's arithmetic. They don't show that real cells f
 - That shedding load, as far as the next lighter row, buys at least what the gain promised. It's tested on rows from the smallest float to the largest, to one part in 10^12, plus 2 × 10^-14 minutes.
 - That the reading between two rows is the energy's straight line divided by the load, and that the gain is its slope. The code and its claims use a rearranged formula, which tests/plain.tests compares with those words.
 - That a derated runtime doesn't outlast a new string whose runtime falls as a power of its load, for powers from 1 to 1.5 and rows up to four times the load apart.
+- That a row is refused as too steep only if its gain is too large for a float, which no table of real sizes comes near.
 - Which reason a refusal gives when several are true.
 - The wording of every refusal, word for word.
 - That a site's ban stops a build, that the package's private parts can't be used to get around it, and that a caller can't make or change an answer (test/policy.sh).
