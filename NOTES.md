@@ -1,12 +1,7 @@
 # Notes
 
 ## Open questions for the owner
-1. **How much should each derating take?** SPEC.md gives no figures, so the library uses planning figures for lead-acid cells. End of life leaves 80% of the runtime, which is the usual replacement point. Each °C away from 25, in either direction, takes 1.2%, and each month of age takes 0.3%. The last two are the programmer's choice and come from no maker's data, so have a battery engineer confirm them before anyone sizes a string.
-2. **Should end of life take 20% of the minutes, or 20% of the power?** SPEC.md doesn't say, so it's the minutes. The alternative is to read the table at 1.25 times the load, which is shorter on a table like README.md's: 8 minutes at 1600 W, where the library gives 9.6.
-3. **Should age and end of life both count?** SPEC.md lists both, so they're multiplied, and an old string is derated for wear twice. That errs on the short side.
-4. **Should nameplate mode skip temperature and age too?** SPEC.md says that it skips the end-of-life derating, so it skips only that. At 25 °C and 0 months it gives the datasheet's own figures.
-5. **What should a load outside the table get?** It's refused, whether it's too light or too heavy, since any answer would be a guess.
-6. **Should an extreme room or a very old string be refused?** SPEC.md sets no limit, so they're answered at the same rates. A string that's rated for 60 minutes gets 22 at 70 °C, and 13 at 20 years old, though real cells may have failed by then. The alternative is to refuse what's outside the maker's operating range and design life.
+None.
 
 ## Rules that must always hold
 1. More load never gives me more runtime, however small the step.

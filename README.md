@@ -32,6 +32,8 @@ demo/main.stet is a longer example. To build it here, run `stet build demo/main.
 
 Loads have to strictly increase, and runtimes must never increase. Each load is above 0 and each runtime is 0 or more. Both have to be finite, as does the gain per watt between two rows, which is largest at the lighter one.
 
+A load outside the table is refused, whether it's too light or too heavy, since any answer would be a guess. When several reasons for a refusal are true, you're given the first in the order that NOTES.md lists.
+
 ## How a runtime is worked out
 Between the two rows that bracket the load, the energy that the string delivers (watts times minutes) is read along a straight line, and divided by the load. A load that's on a row gets exactly that row's runtime. That figure is multiplied by three shares, none of which goes below 0:
 
@@ -41,7 +43,10 @@ Between the two rows that bracket the load, the energy that the string delivers 
 | Temperature | 100%, less 1.2% for each °C above or below 25 |
 | Age | 100%, less 0.3% for each month |
 
-**These are general planning figures for lead-acid cells, and not your maker's.** NOTES.md lists them as an open question.
+**These are general planning figures for lead-acid cells, and not your maker's.**
+- End of life takes 20% of the minutes, which is usually less cautious than adding 25% to the load, as some sites do. At 1600 W the example's table gives 9.6 minutes, where that way gives 8.
+- Age and end of life both count, so an old string is derated for wear twice, and nameplate mode skips only end of life.
+- An extreme room or a very old string is answered at the same rates, though real cells may have failed by then. A string that's rated for 60 minutes gets 22 at 70 °C.
 
 **Pass in every row that the maker gives.** A runtime between rows is an estimate, and can be a little above the maker's own figure, or more where the rows are far apart. Without its middle row, the example's table gives a new string 25.3 minutes at 1000 W (20.3 derated), where that row says 24.
 
