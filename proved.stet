@@ -53,7 +53,6 @@ pub proof fn nothing_outlasts_the_straight_line(sheet: Datasheet, conditions: Co
 
   minutes_stay_under_line(sheet, i, conditions.watts)
   share_never_adds(minutes_at(sheet, conditions.watts), share(conditions, 1.0))
-  share_never_adds(minutes_at(sheet, conditions.watts), share(conditions, 0.8))
 }
 
 // On a row, the runtime is the maker's figure times the shares that README.md states.

@@ -258,8 +258,6 @@ pub proof fn minutes_stay_under_line(sheet: Datasheet, i: Int, watts: F64) {
 
   claim minutes_at(sheet, watts) <= straight_line(sheet.rows[i - 1], sheet.rows[i], watts)
 
-  prove is_good_row(sheet.rows, i - 1) and is_good_row(sheet.rows, i)
-
   curve_sags(sheet.rows[i - 1], sheet.rows[i], watts)
 }
 
