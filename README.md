@@ -35,7 +35,7 @@ Loads have to strictly increase, and runtimes must never increase. Each load is 
 A load outside the table is refused, whether it's too light or too heavy, since any answer would be a guess. When several reasons for a refusal are true, you're given the first in the order that NOTES.md lists.
 
 ## How a runtime is worked out
-Between the two rows that bracket the load, the energy that the string delivers (watts times minutes) is read along a straight line, and divided by the load. A load that's on a row gets exactly that row's runtime. That figure is multiplied by three shares, none of which goes below 0:
+Between the two rows that bracket the load, the energy that the string delivers (watts times minutes) is read along a straight line, and divided by the load. On a row, the reading is exactly that row's runtime. The reading is then multiplied by three shares, none of which goes below 0:
 
 | For | Share that's left |
 |-|-|
@@ -64,7 +64,7 @@ A ban stops the call. It can't stop a program from reading the rows that it pass
 
 ## What's proved
 These hold for every input, in both modes, with floating-point rounding counted.
-- A table is accepted exactly when it meets the rules above, and a refusal names its first bad row and a fault that the row really has.
+- A table is accepted exactly when it meets the rules above, and a refusal names its first bad row and a fault that the row really has. Here "too steep" means that the library's formula for the gain overflows.
 - Conditions are refused only for the reasons above, and always for those. The reason that's given is true of them, and a refused load comes with the table's real lightest and heaviest loads.
 - No call panics. If your program says `must not panic`, also write `claim never panics` in the function that calls `runtime`, or its release is refused.
 - Runtime never rises as the load grows, the room moves away from 25 °C in either direction, or the cells age.
