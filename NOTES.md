@@ -13,9 +13,16 @@ None.
 7. Shedding load is never said to cost me runtime, and what it's said to buy is the slope of the runtime that I was given.
 8. Between two rows, I'm never promised more than the straight line between their runtimes, apart from rounding.
 9. Shedding load as far as the next lighter row buys me at least what I was told, apart from rounding.
+10. A load that I'm told I can keep really lasts the target when I ask about that plan, with rounding counted, and no heavier load that's allowed does.
+11. More load in any stage, a room further from 25 °C or older cells never make a plan last longer, however small the step.
+12. A plan lasts no less than its first load would alone, and no longer than its final load would, apart from rounding.
+13. A plan is always derated, and its answer is marked so.
+14. When no load lasts my target, I'm given no load, and can't mistake that for success.
 
 ## Other rules
 - A table of one row is accepted, and answers only that row's load.
 - A row with several faults is refused for the first of these: an invalid load, an invalid runtime, a load that doesn't rise, a runtime that rises, and a slope that's too steep.
 - Conditions with several faults are refused for the load first, then the temperature, and then the age.
 - The temperature and age deratings each stop at 100%, so the runtime is 0 below about -58.3 °C, above about 108.3 °C, and after about 333 months.
+- A plan is checked whole, even the stages that the string never reaches, and is refused for its first bad stage, then the temperature, then the age, and then the target.
+- A stage with several faults is refused for the first of these: a load outside the table, an invalid length, and a load above the previous stage's.
