@@ -7,6 +7,8 @@ must not panic
 import ./model/datasheet
 import ./model/derating
 
+part plan
+
 pub type Row = datasheet.Row
 pub type Datasheet = datasheet.Datasheet
 pub type TableError = datasheet.TableError
@@ -101,9 +103,12 @@ fn check_conditions(sheet: Datasheet, conditions: Conditions) fails ConditionsEr
     fail :load_outside_table(sheet.lightest_watts(), sheet.heaviest_watts())
   }
 
-  if not (celsius.is_finite() and celsius >= absolute_zero_celsius) { fail :invalid_temperature }
-  if not (age_months.is_finite() and age_months >= 0.0) { fail :invalid_age }
+  if not is_temperature(celsius) { fail :invalid_temperature }
+  if not is_age(age_months) { fail :invalid_age }
 }
+
+fn is_temperature(celsius: F64) -> Bool { celsius.is_finite() and celsius >= absolute_zero_celsius }
+fn is_age(months: F64) -> Bool { months.is_finite() and months >= 0.0 }
 
 // This reads the rows itself, so that it can't share a slip with the code's own test of the load.
 pub spec fn is_answerable(sheet: Datasheet, conditions: Conditions) -> Bool {

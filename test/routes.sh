@@ -11,7 +11,7 @@ cd "$copy"
 
 # Takes a source file, and the declaration to add to it.
 check_with() {
-  for file in package.stet autonomy.stet; do cp "$package/$file" .; done
+  for file in package.stet autonomy.stet plan.stet; do cp "$package/$file" .; done
   cp "$package"/model/*.stet model
   printf '\n%s\n' "$2" >> "$1"
   stet check autonomy.stet > check.log 2>&1

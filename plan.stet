@@ -1,0 +1,173 @@
+// Plans an outage whose load is shed in stages.
+
+part of autonomy
+
+// A load that's carried for a set time.
+pub data Stage { watts: F64, minutes: F64 }
+
+// All of a plan but its final load: the timed stages, the room's temperature and the cells' age.
+pub data Outage { stages: List<Stage>, celsius: F64, age_months: F64 }
+
+// Stages are numbered from 1, and the final load is the last.
+pub type PlanError = bad_stage(Int, StageFault) | invalid_temperature | invalid_age
+
+// `load_outside_table` holds the table's lightest and heaviest loads.
+pub type StageFault = load_outside_table(F64, F64) | invalid_length | load_rising
+
+pub PlanError is Shown {
+  fn text(self) -> Text {
+    match self {
+      :bad_stage(number, fault) => "stage {number} of the plan is refused: {fault}"
+      :invalid_temperature => "{ConditionsError.invalid_temperature}"
+      :invalid_age => "{ConditionsError.invalid_age}"
+    }
+  }
+}
+
+pub StageFault is Shown {
+  fn text(self) -> Text {
+    match self {
+      :load_outside_table(lightest, heaviest) =>
+        "{ConditionsError.load_outside_table(lightest, heaviest)}"
+      :invalid_length => "its length isn't a finite number of minutes above 0"
+      :load_rising => "its load is above the previous stage's"
+    }
+  }
+}
+
+pub type PlanRuntime {
+  // This is always `:derated`.
+  pub readonly mode: Mode,
+  // From the start of the outage until the string is spent.
+  pub readonly minutes: F64,
+  pub readonly runs_out_in_stage: Int,
+  // The share of a full string that each stage uses, with the final load's last.
+  pub readonly shares: List<F64>,
+}
+
+// Returns how long the string will carry the timed stages and then a final load, always derated.
+pub fn plan_runtime(sheet: Datasheet, outage: Outage, final_watts: F64) -> PlanRuntime
+    fails PlanError {
+  check_timed_stages(sheet, outage.stages)
+  if stage_fault(sheet, final_watts, none, outage.stages.last()) is some(fault) {
+    fail :bad_stage(outage.stages.size + 1, fault)
+  }
+
+  check_temperature_and_age(outage)
+  plan_answer(sheet, outage, find_ending(sheet, outage), final_watts)
+}
+
+fn check_timed_stages(sheet: Datasheet, stages: [Stage]) fails PlanError {
+  claim succeeds == are_good_stages(sheet, stages)
+
+  for i, stage in stages {
+    if stage_fault(sheet, stage.watts, stage.minutes, stages.get(i - 1)) is some(fault) {
+      fail :bad_stage(i + 1, fault)
+    }
+  }
+}
+
+// The final stage has no length.
+fn stage_fault(sheet: Datasheet, watts: F64, length: F64?, previous: Stage?) -> StageFault? {
+  if not sheet.covers(watts) {
+    return :load_outside_table(sheet.lightest_watts(), sheet.heaviest_watts())
+  }
+
+  if length is some(minutes) and not is_duration(minutes) { return :invalid_length }
+
+  // Adding up shares can overstate what a part-spent string gives a heavier load.
+  if previous is some(stage) and watts > stage.watts { return :load_rising }
+  none
+}
+
+fn is_duration(minutes: F64) -> Bool { minutes.is_finite() and minutes > 0.0 }
+
+fn check_temperature_and_age(outage: Outage) fails PlanError {
+  if not is_temperature(outage.celsius) { fail :invalid_temperature }
+  if not is_age(outage.age_months) { fail :invalid_age }
+}
+
+// The stage in which the string runs out, as it begins. The final load has no bearing on this.
+data Ending { index: Size, start_minutes: F64, share_left: F64 }
+
+// Each step here rounds the same way as the runtimes move, so a harsher plan can't come out longer.
+// Rearranging the test or the sums, as by carrying minutes in place of a share, can lose that.
+fn find_ending(sheet: Datasheet, outage: Outage) -> Ending {
+  proved require is_plannable(sheet, outage)
+
+  claim result.index <= outage.stages.size
+
+  var start_minutes = 0.0, share_left = 1.0
+  for index, stage in outage.stages {
+    full = full_minutes(sheet, outage, stage.watts)
+    if share_left * full <= stage.minutes { return Ending { index, start_minutes, share_left } }
+    start_minutes += stage.minutes
+    share_left -= stage.minutes / full
+  }
+
+  Ending { index: outage.stages.size, start_minutes, share_left }
+}
+
+fn plan_answer(sheet: Datasheet, outage: Outage, ending: Ending, final_watts: F64) -> PlanRuntime {
+  proved require is_plannable(sheet, outage), is_allowed_load(sheet, outage.stages, final_watts)
+  proved require ending.index <= outage.stages.size
+
+  var shares = List.filled(outage.stages.size + 1, 0.0)
+  for i in 0..ending.index {
+    shares[i] = outage.stages[i].minutes / full_minutes(sheet, outage, outage.stages[i].watts)
+  }
+
+  shares[ending.index] = ending.share_left
+  PlanRuntime {
+    mode: :derated,
+    minutes: plan_minutes(sheet, outage, ending, final_watts),
+    runs_out_in_stage: ending.index + 1,
+    shares,
+  }
+}
+
+fn plan_minutes(sheet: Datasheet, outage: Outage, ending: Ending, final_watts: F64) -> F64 {
+  proved require is_plannable(sheet, outage), is_allowed_load(sheet, outage.stages, final_watts)
+  proved require ending.index <= outage.stages.size
+
+  watts = outage.stages.get(ending.index)?.watts else final_watts
+  ending.start_minutes + ending.share_left * full_minutes(sheet, outage, watts)
+}
+
+// How long a full string would carry a load.
+fn full_minutes(sheet: Datasheet, outage: Outage, watts: F64) -> F64 {
+  proved require is_answerable(sheet, outage.at(watts))
+
+  answer = runtime(sheet, outage.at(watts)) catch _ { never }
+  answer.minutes
+}
+
+fn Outage.at(self, watts: F64) -> Conditions {
+  Conditions { watts, celsius: @celsius, age_months: @age_months }
+}
+
+pub spec fn is_plannable(sheet: Datasheet, outage: Outage) -> Bool {
+  are_good_stages(sheet, outage.stages)
+    and -273.15 <= outage.celsius < F64.infinity()
+    and 0.0 <= outage.age_months < F64.infinity()
+}
+
+// Whether a final load may follow some timed stages.
+pub spec fn is_allowed_load(sheet: Datasheet, stages: [Stage], watts: F64) -> Bool {
+  is_in_table(sheet, watts) and (stages.size == 0 or watts <= stages[stages.size - 1].watts)
+}
+
+spec fn are_good_stages(sheet: Datasheet, stages: [Stage]) -> Bool {
+  every i in 0..stages.size { is_good_stage(sheet, stages, i) }
+}
+
+spec fn is_good_stage(sheet: Datasheet, stages: [Stage], i: Int) -> Bool {
+  0 <= i < stages.size
+    and is_in_table(sheet, stages[i].watts)
+    and 0.0 < stages[i].minutes < F64.infinity()
+    and (i == 0 or stages[i].watts <= stages[i - 1].watts)
+}
+
+spec fn is_in_table(sheet: Datasheet, watts: F64) -> Bool {
+  sheet.rows[0].watts <= watts <= sheet.rows[sheet.rows.size - 1].watts
+}
