@@ -8,8 +8,8 @@ pub data Stage { watts: F64, minutes: F64 }
 // All of a plan but its final load: the timed stages, the room's temperature and the cells' age.
 pub data Outage { stages: List<Stage>, celsius: F64, age_months: F64 }
 
-// Stages are numbered from 1, and the final load is the last.
-pub type PlanError = bad_stage(Int, StageFault) | invalid_temperature | invalid_age
+// Stages are numbered from 1, and the final load is the last. Only `load_to_keep` has a target.
+pub type PlanError = bad_stage(Int, StageFault) | invalid_temperature | invalid_age | invalid_target
 
 // `load_outside_table` holds the table's lightest and heaviest loads.
 pub type StageFault = load_outside_table(F64, F64) | invalid_length | load_rising
@@ -20,6 +20,7 @@ pub PlanError is Shown {
       :bad_stage(number, fault) => "stage {number} of the plan is refused: {fault}"
       :invalid_temperature => "{ConditionsError.invalid_temperature}"
       :invalid_age => "{ConditionsError.invalid_age}"
+      :invalid_target => "the target isn't a finite number of minutes above 0"
     }
   }
 }
@@ -45,6 +46,10 @@ pub type PlanRuntime {
   pub readonly shares: List<F64>,
 }
 
+// `keep` holds a final load in watts, and the plan's answer with it. `falls_short` means that no
+// load lasts the target, and holds the plan's answer at the table's lightest load.
+pub type LoadToKeep = keep(F64, PlanRuntime) | falls_short(PlanRuntime)
+
 // Returns how long the string will carry the timed stages and then a final load, always derated.
 pub fn plan_runtime(sheet: Datasheet, outage: Outage, final_watts: F64) -> PlanRuntime
     fails PlanError {
@@ -55,6 +60,21 @@ pub fn plan_runtime(sheet: Datasheet, outage: Outage, final_watts: F64) -> PlanR
 
   check_temperature_and_age(outage)
   plan_answer(sheet, outage, find_ending(sheet, outage), final_watts)
+}
+
+// Finds the heaviest final load with which a plan lasts a target, from the start of the outage. The
+// load is inside the table, and no heavier than the last timed stage's.
+pub fn load_to_keep(sheet: Datasheet, outage: Outage, target_minutes: F64) -> LoadToKeep
+    fails PlanError {
+  check_timed_stages(sheet, outage.stages)
+  check_temperature_and_age(outage)
+  if not is_duration(target_minutes) { fail :invalid_target }
+
+  ending = find_ending(sheet, outage)
+  match heaviest_lasting(sheet, outage, ending, target_minutes) {
+    some(watts) => :keep(watts, plan_answer(sheet, outage, ending, watts))
+    none => :falls_short(plan_answer(sheet, outage, ending, sheet.lightest_watts()))
+  }
 }
 
 fn check_timed_stages(sheet: Datasheet, stages: [Stage]) fails PlanError {
@@ -132,6 +152,43 @@ fn plan_minutes(sheet: Datasheet, outage: Outage, ending: Ending, final_watts: F
 
   watts = outage.stages.get(ending.index)?.watts else final_watts
   ending.start_minutes + ending.share_left * full_minutes(sheet, outage, watts)
+}
+
+// Searches the floats themselves, since a load that was solved for could round to either side of
+// the target, and a level part of the table has many loads that last as long.
+fn heaviest_lasting(sheet: Datasheet, outage: Outage, ending: Ending, target: F64) -> F64? {
+  proved require is_plannable(sheet, outage), ending.index <= outage.stages.size
+
+  claim if result is some(watts) { is_allowed_load(sheet, outage.stages, watts) }
+
+  var lasting = sheet.lightest_watts()
+  var too_heavy = outage.stages.last()?.watts else sheet.heaviest_watts()
+  if plan_minutes(sheet, outage, ending, too_heavy) >= target { return too_heavy }
+  if plan_minutes(sheet, outage, ending, lasting) < target { return none }
+  while middle_float(lasting, too_heavy) is some(watts) {
+    decreases Int(too_heavy.bits()) - Int(lasting.bits())
+    invariant is_allowed_load(sheet, outage.stages, lasting)
+    invariant is_allowed_load(sheet, outage.stages, too_heavy)
+
+    if plan_minutes(sheet, outage, ending, watts) >= target {
+      lasting = watts
+    } else {
+      too_heavy = watts
+    }
+  }
+
+  lasting
+}
+
+// Positive floats are in the same order as their bits. Halving those, and not the difference of the
+// two floats, ends a search within 63 steps.
+fn middle_float(low: F64, high: F64) -> F64? {
+  proved require 0.0 < low < F64.infinity(), 0.0 < high < F64.infinity()
+
+  claim if result is some(middle) { low < middle < high }
+
+  if high.bits() <= low.bits() + 1 { return none }
+  F64.from_bits(low.bits() + (high.bits() - low.bits()) / 2)
 }
 
 // How long a full string would carry a load.
