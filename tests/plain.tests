@@ -2,7 +2,7 @@
 
 import extra/dual
 
-import autonomy { Conditions, Datasheet, Row }
+import autonomy { Conditions, Datasheet, Outage, Row, Stage }
 
 // Reads the energy along a straight line between two rows, and divides it by the load.
 fn plain_curve<T: Float>(low: Row, high: Row, watts: T) -> T {
@@ -61,6 +61,53 @@ test "runtimes and gains match the plain version" (steps: List<(u8, u8)>, drift:
       }
     }
   }
+}
+
+// Returns how long a plan lasts, and each stage's share. The last stage is the final load's, and
+// has no end.
+fn plain_plan(rows: [Row], stages: [Stage], celsius: F64, age_months: F64) -> (F64, List<F64>) {
+  var minutes = 0.0, shares = List<F64>(), is_spent = false
+  for stage in stages {
+    full = plain_answer(rows, Conditions { watts: stage.watts, celsius, age_months }).0 * 0.8
+    left = 1.0 - shares.sum()
+    if is_spent {
+      shares.push(0.0)
+    } else if left * full <= stage.minutes {
+      is_spent = true
+      minutes += left * full
+      shares.push(left)
+    } else {
+      minutes += stage.minutes
+      shares.push(stage.minutes / full)
+    }
+  }
+
+  (minutes, shares)
+}
+
+test "plans match the plain version" (
+  steps: List<(u8, u8)>,
+  sheds: List<(u8, u8)>,
+  drift: i8,
+  age: u8,
+) {
+  rows = rows_from(steps)
+  var watts = rows[rows.size - 1].watts, stages = List<Stage>()
+  for (shed, length) in sheds {
+    stages.push(Stage { watts, minutes: (0.01 + rows[0].minutes) * (1.0 + F64(length)) / 4096.0 })
+    watts = max(watts * (1.0 - F64(shed) / 400.0), rows[0].watts)
+  }
+
+  outage = Outage { stages, celsius: 25.0 + F64(drift) / 1.5, age_months: F64(age) * 1.5 }
+  answer = autonomy.plan_runtime(Datasheet.new(rows), outage, watts)
+  all_stages = stages + [Stage { watts, minutes: F64.infinity() }]
+  (minutes, shares) = plain_plan(rows, all_stages, outage.celsius, outage.age_months)
+  expect is_near(answer.minutes, minutes) and answer.shares.size == shares.size
+  for i, share in shares { expect is_near(answer.shares[i], share) }
+
+  // The two versions may round a tie between stages differently, so this goes by the clock.
+  start = all_stages[..answer.runs_out_in_stage - 1].sum(stage => stage.minutes)
+  expect start <= answer.minutes <= start + all_stages[answer.runs_out_in_stage - 1].minutes
 }
 
 test "a table of 100,000 rows is read at every row" {
