@@ -80,3 +80,26 @@ done
 
 write_program 'answer = autonomy.Runtime { mode: :derated, minutes: 60.0, minutes_per_watt_shed: none }'
 expect_refusal private-field
+
+# Plans are derated, so a ban leaves both questions open.
+outage='autonomy.Outage { stages: [], celsius: 25, age_months: 0 }'
+plan="autonomy.plan_runtime(sheet, $outage, conditions.watts)"
+advice="autonomy.load_to_keep(sheet, $outage, $plan.minutes)"
+for policy in facilities/autonomy.nameplate_runtime 'other opt-outs'; do
+  ban "$policy"
+  write_program ":keep(_, answer) = $advice else return"
+  expect_output '48 derated'
+done
+
+# A plan's answer can't be made or changed either.
+for change in 'mode = :nameplate' 'minutes = 60.0' 'runs_out_in_stage = 2' 'shares[0] = 0.5'; do
+  write_program "var answer = $plan; answer.$change"
+  expect_refusal private-field
+done
+
+write_program 'answer = autonomy.PlanRuntime { mode: :derated, minutes: 60.0, runs_out_in_stage: 1, shares: [1.0] }'
+expect_refusal private-field
+
+# A caller has to say what happens when no load lasts the target.
+write_program "answer = match $advice { :keep(_, kept) => kept }"
+expect_refusal match-gap

@@ -32,6 +32,11 @@ expect_refusal runtime_in autonomy.stet \
   runtime_in(:nameplate, sheet, conditions)
 }'
 
+expect_refusal minutes_at plan.stet \
+  'pub fn Outage.rated(self, sheet: Datasheet) -> F64 {
+  datasheet.minutes_at(sheet, sheet.heaviest_watts())
+}'
+
 expect_method_refusal() {
   expect_refusal "$1" model/datasheet.stet "pub fn Datasheet.rated(self) -> F64? { $2 }"
 }
