@@ -53,6 +53,10 @@ pub type LoadToKeep = keep(F64, PlanRuntime) | falls_short(PlanRuntime)
 // Returns how long the string will carry the timed stages and then a final load, always derated.
 pub fn plan_runtime(sheet: Datasheet, outage: Outage, final_watts: F64) -> PlanRuntime
     fails PlanError {
+  claim succeeds
+    == (is_plannable(sheet, outage) and is_allowed_load(sheet, outage.stages, final_watts))
+  claim if fails PlanError(reason) { is_first_plan_fault(reason, sheet, outage, final_watts) }
+
   check_timed_stages(sheet, outage.stages)
   if stage_fault(sheet, final_watts, none, outage.stages.last()) is some(fault) {
     fail :bad_stage(outage.stages.size + 1, fault)
@@ -66,6 +70,9 @@ pub fn plan_runtime(sheet: Datasheet, outage: Outage, final_watts: F64) -> PlanR
 // load is inside the table, and no heavier than the last timed stage's.
 pub fn load_to_keep(sheet: Datasheet, outage: Outage, target_minutes: F64) -> LoadToKeep
     fails PlanError {
+  claim succeeds == (is_plannable(sheet, outage) and 0.0 < target_minutes < F64.infinity())
+  claim if fails PlanError(reason) { is_first_outage_fault(reason, sheet, outage) }
+
   check_timed_stages(sheet, outage.stages)
   check_temperature_and_age(outage)
   if not is_duration(target_minutes) { fail :invalid_target }
@@ -79,6 +86,9 @@ pub fn load_to_keep(sheet: Datasheet, outage: Outage, target_minutes: F64) -> Lo
 
 fn check_timed_stages(sheet: Datasheet, stages: [Stage]) fails PlanError {
   claim succeeds == are_good_stages(sheet, stages)
+  claim if fails PlanError(reason) {
+    reason is :bad_stage(number, fault) and is_first_bad_stage(number, fault, sheet, stages)
+  }
 
   for i, stage in stages {
     if stage_fault(sheet, stage.watts, stage.minutes, stages.get(i - 1)) is some(fault) {
@@ -227,4 +237,58 @@ spec fn is_good_stage(sheet: Datasheet, stages: [Stage], i: Int) -> Bool {
 
 spec fn is_in_table(sheet: Datasheet, watts: F64) -> Bool {
   sheet.rows[0].watts <= watts <= sheet.rows[sheet.rows.size - 1].watts
+}
+
+// Whether a refusal gives the first thing that's wrong. The final load comes after the timed
+// stages, and before the temperature.
+spec fn is_first_plan_fault(
+  reason: PlanError,
+  sheet: Datasheet,
+  outage: Outage,
+  watts: F64,
+) -> Bool {
+  stages = outage.stages
+  if are_good_stages(sheet, stages) and not is_allowed_load(sheet, stages, watts) {
+    reason is :bad_stage(number, fault)
+      and number == stages.size + 1
+      and if is_in_table(sheet, watts) { fault is :load_rising } else { quotes_range(fault, sheet) }
+  } else {
+    reason is not :invalid_target and is_first_outage_fault(reason, sheet, outage)
+  }
+}
+
+spec fn is_first_outage_fault(reason: PlanError, sheet: Datasheet, outage: Outage) -> Bool {
+  if not are_good_stages(sheet, outage.stages) {
+    reason is :bad_stage(number, fault) and is_first_bad_stage(number, fault, sheet, outage.stages)
+  } else if not (-273.15 <= outage.celsius < F64.infinity()) {
+    reason is :invalid_temperature
+  } else if not (0.0 <= outage.age_months < F64.infinity()) {
+    reason is :invalid_age
+  } else {
+    reason is :invalid_target
+  }
+}
+
+spec fn is_first_bad_stage(
+  number: Int,
+  fault: StageFault,
+  sheet: Datasheet,
+  stages: [Stage],
+) -> Bool {
+  1 <= number <= stages.size
+    and (every i in 0..number - 1 { is_good_stage(sheet, stages, i) })
+    and not is_good_stage(sheet, stages, number - 1)
+    and if not is_in_table(sheet, stages[number - 1].watts) {
+      quotes_range(fault, sheet)
+    } else if not (0.0 < stages[number - 1].minutes < F64.infinity()) {
+      fault is :invalid_length
+    } else {
+      fault is :load_rising
+    }
+}
+
+spec fn quotes_range(fault: StageFault, sheet: Datasheet) -> Bool {
+  fault is :load_outside_table(lightest, heaviest)
+    and lightest == sheet.rows[0].watts
+    and heaviest == sheet.rows[sheet.rows.size - 1].watts
 }
