@@ -56,6 +56,7 @@ pub fn plan_runtime(sheet: Datasheet, outage: Outage, final_watts: F64) -> PlanR
   claim succeeds
     == (is_plannable(sheet, outage) and is_allowed_load(sheet, outage.stages, final_watts))
   claim if fails PlanError(reason) { is_first_plan_fault(reason, sheet, outage, final_watts) }
+  claim if succeeds { is_plan_answer(result, sheet, outage, final_watts) }
 
   check_timed_stages(sheet, outage.stages)
   if stage_fault(sheet, final_watts, none, outage.stages.last()) is some(fault) {
@@ -125,10 +126,14 @@ data Ending { index: Size, start_minutes: F64, share_left: F64 }
 fn find_ending(sheet: Datasheet, outage: Outage) -> Ending {
   proved require is_plannable(sheet, outage)
 
-  claim result.index <= outage.stages.size
+  claim is_ending(result, sheet, outage)
 
   var start_minutes = 0.0, share_left = 1.0
   for index, stage in outage.stages {
+    invariant identical(start_minutes, start_of(outage, index))
+    invariant identical(share_left, left_before(sheet, outage, index))
+    invariant ending_index(sheet, outage, index) == ending_index(sheet, outage, 0)
+
     full = full_minutes(sheet, outage, stage.watts)
     if share_left * full <= stage.minutes { return Ending { index, start_minutes, share_left } }
     start_minutes += stage.minutes
@@ -140,10 +145,15 @@ fn find_ending(sheet: Datasheet, outage: Outage) -> Ending {
 
 fn plan_answer(sheet: Datasheet, outage: Outage, ending: Ending, final_watts: F64) -> PlanRuntime {
   proved require is_plannable(sheet, outage), is_allowed_load(sheet, outage.stages, final_watts)
-  proved require ending.index <= outage.stages.size
+  proved require is_ending(ending, sheet, outage)
+
+  claim is_plan_answer(result, sheet, outage, final_watts)
 
   var shares = List.filled(outage.stages.size + 1, 0.0)
   for i in 0..ending.index {
+    invariant every j in 0..i { identical(shares[j], share_of(sheet, outage, j)) }
+    invariant every j in i..shares.size { shares[j] == 0.0 }
+
     shares[i] = outage.stages[i].minutes / full_minutes(sheet, outage, outage.stages[i].watts)
   }
 
@@ -158,7 +168,9 @@ fn plan_answer(sheet: Datasheet, outage: Outage, ending: Ending, final_watts: F6
 
 fn plan_minutes(sheet: Datasheet, outage: Outage, ending: Ending, final_watts: F64) -> F64 {
   proved require is_plannable(sheet, outage), is_allowed_load(sheet, outage.stages, final_watts)
-  proved require ending.index <= outage.stages.size
+  proved require is_ending(ending, sheet, outage)
+
+  claim identical(result, stated_minutes(sheet, outage, final_watts))
 
   watts = outage.stages.get(ending.index)?.watts else final_watts
   ending.start_minutes + ending.share_left * full_minutes(sheet, outage, watts)
@@ -167,7 +179,7 @@ fn plan_minutes(sheet: Datasheet, outage: Outage, ending: Ending, final_watts: F
 // Searches the floats themselves, since a load that was solved for could round to either side of
 // the target, and a level part of the table has many loads that last as long.
 fn heaviest_lasting(sheet: Datasheet, outage: Outage, ending: Ending, target: F64) -> F64? {
-  proved require is_plannable(sheet, outage), ending.index <= outage.stages.size
+  proved require is_plannable(sheet, outage), is_ending(ending, sheet, outage)
 
   claim if result is some(watts) { is_allowed_load(sheet, outage.stages, watts) }
 
@@ -204,6 +216,8 @@ fn middle_float(low: F64, high: F64) -> F64? {
 // How long a full string would carry a load.
 fn full_minutes(sheet: Datasheet, outage: Outage, watts: F64) -> F64 {
   proved require is_answerable(sheet, outage.at(watts))
+
+  claim identical(result, derated(sheet, outage, watts))
 
   answer = runtime(sheet, outage.at(watts)) catch _ { never }
   answer.minutes
@@ -291,4 +305,75 @@ spec fn quotes_range(fault: StageFault, sheet: Datasheet) -> Bool {
   fault is :load_outside_table(lightest, heaviest)
     and lightest == sheet.rows[0].watts
     and heaviest == sheet.rows[sheet.rows.size - 1].watts
+}
+
+spec fn is_plan_answer(answer: PlanRuntime, sheet: Datasheet, outage: Outage, watts: F64) -> Bool {
+  last = ending_index(sheet, outage, 0)
+  answer.mode == :derated
+    and identical(answer.minutes, stated_minutes(sheet, outage, watts))
+    and answer.runs_out_in_stage == last + 1
+    and answer.shares.size == outage.stages.size + 1
+    and (every i in 0..last { identical(answer.shares[i], share_of(sheet, outage, i)) })
+    and identical(answer.shares[last], left_before(sheet, outage, last))
+    and every i in last + 1..answer.shares.size { answer.shares[i] == 0.0 }
+}
+
+spec fn is_ending(ending: Ending, sheet: Datasheet, outage: Outage) -> Bool {
+  ending.index == ending_index(sheet, outage, 0)
+    and identical(ending.start_minutes, start_of(outage, ending.index))
+    and identical(ending.share_left, left_before(sheet, outage, ending.index))
+}
+
+// How long README.md says that a plan lasts.
+internal spec fn stated_minutes(sheet: Datasheet, outage: Outage, final_watts: F64) -> F64 {
+  last = ending_index(sheet, outage, 0)
+  watts = if last < outage.stages.size { outage.stages[last].watts } else { final_watts }
+  start_of(outage, last) + left_before(sheet, outage, last) * derated(sheet, outage, watts)
+}
+
+// The first stage from an index on in which the string runs out, or else the final stage.
+internal spec fn ending_index(sheet: Datasheet, outage: Outage, from: Int) -> Int {
+  decreases outage.stages.size - from
+
+  claim 0 <= result <= outage.stages.size
+
+  if not (0 <= from < outage.stages.size) { return outage.stages.size }
+  if runs_out(sheet, outage, from) { from } else { ending_index(sheet, outage, from + 1) }
+}
+
+internal spec fn runs_out(sheet: Datasheet, outage: Outage, i: Int) -> Bool {
+  stage = outage.stages.get(i) else return true
+  left_before(sheet, outage, i) * derated(sheet, outage, stage.watts) <= stage.minutes
+}
+
+internal spec fn start_of(outage: Outage, i: Int) -> F64 {
+  if 0 < i <= outage.stages.size {
+    start_of(outage, i - 1) + outage.stages[i - 1].minutes
+  } else {
+    0.0
+  }
+}
+
+internal spec fn left_before(sheet: Datasheet, outage: Outage, i: Int) -> F64 {
+  if i > 0 {
+    left_before(sheet, outage, i - 1) - share_of(sheet, outage, i - 1)
+  } else {
+    1.0
+  }
+}
+
+internal spec fn share_of(sheet: Datasheet, outage: Outage, i: Int) -> F64 {
+  stage = outage.stages.get(i) else return 0.0
+  stage.minutes / derated(sheet, outage, stage.watts)
+}
+
+// The minutes that `runtime` gives a load.
+internal spec fn derated(sheet: Datasheet, outage: Outage, watts: F64) -> F64 {
+  opaque
+
+  claim 0.0 <= result < F64.infinity()
+
+  Outage { celsius, age_months, .. } = outage
+  if not is_answerable(sheet, Conditions { watts, celsius, age_months }) { return 0.0 }
+  datasheet.minutes_at(sheet, watts) * derating.combined_share(celsius, age_months, 0.8)
 }
