@@ -1,13 +1,19 @@
 // The rules that users rely on, stated of the package's public functions. This file is only here
 // for its proofs.
 
-import ./autonomy { Conditions, Datasheet, Row, is_answerable, nameplate_runtime, runtime }
+import ./autonomy {
+  Conditions, Datasheet, Outage, Row, derated, ending_index, is_allowed_load, is_answerable,
+  is_plannable, left_before, nameplate_runtime, plan_runtime, runs_out, runtime, start_of,
+  stated_minutes,
+}
 import ./model/datasheet {
   gain_at, minutes_at, minutes_fall_with_load, minutes_stay_under_line, straight_line,
 }
 import ./model/derating {
   combined_share, is_as_far, product_falls, share_falls, share_never_adds, stated_share,
 }
+
+part proved_plans
 
 // More load, a room further from 25 °C and older cells never add runtime, alone or together.
 pub proof fn harsher_never_lasts_longer(sheet: Datasheet, mild: Conditions, harsh: Conditions) {

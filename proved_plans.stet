@@ -1,0 +1,232 @@
+// The rules that users of staged plans rely on.
+
+part of proved
+
+pub proof fn no_stages_last_the_runtime(sheet: Datasheet, outage: Outage, watts: F64) {
+  require is_plannable(sheet, outage), is_allowed_load(sheet, outage.stages, watts)
+  require outage.stages.size == 0
+
+  claim plan_runtime(sheet, outage, watts).minutes == runtime(sheet, at(outage, watts)).minutes
+
+  prove is_answerable(sheet, at(outage, watts))
+  prove runtime(sheet, at(outage, watts)).minutes == derated(sheet, outage, watts)
+  prove ending_index(sheet, outage, 0) == 0
+  prove identical(start_of(outage, 0), 0.0) and identical(left_before(sheet, outage, 0), 1.0)
+  prove identical(stated_minutes(sheet, outage, watts), 0.0 + 1.0 * derated(sheet, outage, watts))
+  prove 0.0 + 1.0 * derated(sheet, outage, watts) == derated(sheet, outage, watts)
+  prove stated_minutes(sheet, outage, watts) == derated(sheet, outage, watts)
+}
+
+// More load in any stage, a room further from 25 °C and older cells never make a plan last longer,
+// alone or together.
+pub proof fn harsher_plan_never_lasts_longer(
+  sheet: Datasheet,
+  mild: Outage,
+  harsh: Outage,
+  mild_watts: F64,
+  harsh_watts: F64,
+) {
+  require is_real_plan(sheet, mild, mild_watts), is_real_plan(sheet, harsh, harsh_watts)
+  require is_harsher_outage(harsh, mild), harsh_watts >= mild_watts
+
+  claim plan_runtime(sheet, harsh, harsh_watts).minutes
+    <= plan_runtime(sheet, mild, mild_watts).minutes
+
+  plan_falls_from(sheet, mild, harsh, mild_watts, harsh_watts, 0)
+}
+
+// The prover only follows a division's rounding for numbers of these sizes. The code has no such
+// limits, and tests/plan_rules.tests tries it beyond them.
+spec fn is_real_plan(sheet: Datasheet, outage: Outage, final_watts: F64) -> Bool {
+  is_plannable(sheet, outage)
+    and is_allowed_load(sheet, outage.stages, final_watts)
+    and sheet.rows[0].minutes <= 1e50
+    and every i in 0..outage.stages.size { outage.stages[i].minutes >= 1e-50 }
+}
+
+spec fn is_harsher_outage(harsh: Outage, mild: Outage) -> Bool {
+  harsh.age_months >= mild.age_months
+    and is_as_far(harsh.celsius, mild.celsius)
+    and harsh.stages.size == mild.stages.size
+    and every i in 0..mild.stages.size {
+      harsh.stages[i].watts >= mild.stages[i].watts
+        and harsh.stages[i].minutes == mild.stages[i].minutes
+    }
+}
+
+spec fn at(outage: Outage, watts: F64) -> Conditions {
+  Conditions { watts, celsius: outage.celsius, age_months: outage.age_months }
+}
+
+spec fn load_in(outage: Outage, final_watts: F64, i: Int) -> F64 {
+  if 0 <= i < outage.stages.size { outage.stages[i].watts } else { final_watts }
+}
+
+// When the string would be spent, if the stage at an index went on without end.
+spec fn spent_in(sheet: Datasheet, outage: Outage, final_watts: F64, i: Int) -> F64 {
+  start_of(outage, i)
+    + left_before(sheet, outage, i) * derated(sheet, outage, load_in(outage, final_watts, i))
+}
+
+// How long a plan lasts, given that the string reaches the stage at an index.
+spec fn minutes_from(sheet: Datasheet, outage: Outage, final_watts: F64, i: Int) -> F64 {
+  spent_in(sheet, outage, final_watts, ending_index(sheet, outage, i))
+}
+
+spec fn is_sound_at(sheet: Datasheet, outage: Outage, i: Int) -> Bool {
+  0 <= i <= outage.stages.size
+    and 0.0 <= left_before(sheet, outage, i) <= 1.0
+    and start_of(outage, i) >= 0.0
+}
+
+proof fn plan_falls_from(
+  sheet: Datasheet,
+  mild: Outage,
+  harsh: Outage,
+  mild_watts: F64,
+  harsh_watts: F64,
+  i: Int,
+) {
+  require is_real_plan(sheet, mild, mild_watts), is_real_plan(sheet, harsh, harsh_watts)
+  require is_harsher_outage(harsh, mild), harsh_watts >= mild_watts
+  require is_sound_at(sheet, mild, i), is_sound_at(sheet, harsh, i)
+  require start_of(harsh, i) == start_of(mild, i)
+  require left_before(sheet, harsh, i) <= left_before(sheet, mild, i)
+  decreases mild.stages.size - i
+
+  claim minutes_from(sheet, harsh, harsh_watts, i) <= minutes_from(sheet, mild, mild_watts, i)
+
+  (mild_load, harsh_load) = (load_in(mild, mild_watts, i), load_in(harsh, harsh_watts, i))
+  (mild_full, harsh_full) = (derated(sheet, mild, mild_load), derated(sheet, harsh, harsh_load))
+  (mild_left, harsh_left) = (left_before(sheet, mild, i), left_before(sheet, harsh, i))
+  derated_falls(sheet, mild, harsh, mild_load, harsh_load)
+  product_falls(mild_full, mild_left, harsh_full, harsh_left)
+  prove harsh_left * harsh_full <= mild_left * mild_full
+
+  if runs_out(sheet, mild, i) {
+    prove ending_index(sheet, harsh, i) == i and ending_index(sheet, mild, i) == i
+    sum_falls(start_of(mild, i), mild_left * mild_full, start_of(harsh, i), harsh_left * harsh_full)
+  } else if runs_out(sheet, harsh, i) {
+    // The harsh plan ends within this stage, and the mild one gets to the next.
+    prove ending_index(sheet, harsh, i) == i
+    stage_is_carried(sheet, mild, mild_watts, i)
+    lasts_past_start(sheet, mild, mild_watts, i + 1)
+    sum_falls(
+      start_of(mild, i),
+      mild.stages[i].minutes,
+      start_of(harsh, i),
+      harsh_left * harsh_full,
+    )
+  } else {
+    stage_is_carried(sheet, mild, mild_watts, i)
+    stage_is_carried(sheet, harsh, harsh_watts, i)
+    left_falls(
+      mild_left,
+      harsh_left,
+      mild_full,
+      harsh_full,
+      mild.stages[i].minutes,
+      harsh.stages[i].minutes,
+    )
+    sum_falls(
+      start_of(mild, i),
+      mild.stages[i].minutes,
+      start_of(harsh, i),
+      harsh.stages[i].minutes,
+    )
+    sum_falls(
+      start_of(harsh, i),
+      harsh.stages[i].minutes,
+      start_of(mild, i),
+      mild.stages[i].minutes,
+    )
+    plan_falls_from(sheet, mild, harsh, mild_watts, harsh_watts, i + 1)
+  }
+}
+
+proof fn lasts_past_start(sheet: Datasheet, outage: Outage, final_watts: F64, i: Int) {
+  require is_real_plan(sheet, outage, final_watts), is_sound_at(sheet, outage, i)
+  decreases outage.stages.size - i
+
+  claim minutes_from(sheet, outage, final_watts, i) >= start_of(outage, i)
+
+  if runs_out(sheet, outage, i) {
+    prove ending_index(sheet, outage, i) == i
+    full = derated(sheet, outage, load_in(outage, final_watts, i))
+    share_never_adds(full, left_before(sheet, outage, i))
+    prove left_before(sheet, outage, i) * full >= 0.0
+    sum_falls(start_of(outage, i), left_before(sheet, outage, i) * full, start_of(outage, i), 0.0)
+  } else {
+    stage_is_carried(sheet, outage, final_watts, i)
+    lasts_past_start(sheet, outage, final_watts, i + 1)
+  }
+}
+
+// What's known after a stage that the string outlasts.
+proof fn stage_is_carried(sheet: Datasheet, outage: Outage, final_watts: F64, i: Int) {
+  require is_real_plan(sheet, outage, final_watts), is_sound_at(sheet, outage, i)
+  require not runs_out(sheet, outage, i), i < outage.stages.size
+
+  spec length = outage.stages[i].minutes
+  spec full = derated(sheet, outage, outage.stages[i].watts)
+
+  claim is_sound_at(sheet, outage, i + 1) and 0.0 < length < full <= 1e50
+  claim identical(left_before(sheet, outage, i + 1), left_before(sheet, outage, i) - length / full)
+  claim identical(start_of(outage, i + 1), start_of(outage, i) + length)
+  claim start_of(outage, i + 1) >= start_of(outage, i)
+  claim ending_index(sheet, outage, i + 1) == ending_index(sheet, outage, i)
+
+  derated_is_bounded(sheet, outage, outage.stages[i].watts)
+  share_never_adds(full, left_before(sheet, outage, i))
+  share_fits(left_before(sheet, outage, i), full, length)
+}
+
+proof fn derated_falls(sheet: Datasheet, mild: Outage, harsh: Outage, lighter: F64, heavier: F64) {
+  require is_answerable(sheet, at(mild, lighter)), is_answerable(sheet, at(harsh, heavier))
+  require is_harsher(at(harsh, heavier), at(mild, lighter))
+
+  claim derated(sheet, harsh, heavier) <= derated(sheet, mild, lighter)
+
+  scaled_minutes_fall(sheet, at(mild, lighter), at(harsh, heavier), 0.8)
+}
+
+proof fn derated_is_bounded(sheet: Datasheet, outage: Outage, watts: F64) {
+  require is_answerable(sheet, at(outage, watts))
+
+  claim derated(sheet, outage, watts) <= sheet.rows[0].minutes
+
+  share_never_adds(minutes_at(sheet, watts), share(at(outage, watts), 0.8))
+}
+
+// However it rounds, a stage that the string outlasts uses no more than is left.
+proof fn share_fits(left: F64, full: F64, length: F64) {
+  require 0.0 <= left <= 1.0, 1e-50 <= full <= 1e50, 0.0 < length < left * full
+
+  claim 0.0 <= left - length / full <= 1.0
+
+  prove 0.0 <= length / full <= left
+}
+
+proof fn left_falls(left: F64, less: F64, full: F64, shorter: F64, length: F64, same_length: F64) {
+  require 0.0 <= less <= left <= 1.0,
+    0.0 < length < shorter <= full < F64.infinity(),
+    same_length == length
+
+  claim less - same_length / shorter <= left - length / full
+
+  prove identical(same_length, length)
+  prove length / full <= length / shorter
+}
+
+proof fn sum_falls(a: F64, b: F64, lower_a: F64, lower_b: F64) {
+  require 0.0 <= lower_a <= a, 0.0 <= lower_b <= b
+
+  claim lower_a + lower_b <= a + b
+
+  if a < F64.infinity() and b < F64.infinity() {
+    prove lower_a + lower_b <= a + lower_b
+    prove a + lower_b <= a + b
+  } else {
+    prove a + b == F64.infinity()
+  }
+}
