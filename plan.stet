@@ -71,8 +71,18 @@ pub fn plan_runtime(sheet: Datasheet, outage: Outage, final_watts: F64) -> PlanR
 // load is inside the table, and no heavier than the last timed stage's.
 pub fn load_to_keep(sheet: Datasheet, outage: Outage, target_minutes: F64) -> LoadToKeep
     fails PlanError {
+  claim terminates
   claim succeeds == (is_plannable(sheet, outage) and 0.0 < target_minutes < F64.infinity())
   claim if fails PlanError(reason) { is_first_outage_fault(reason, sheet, outage) }
+  claim if succeeds and result is :keep(watts, answer) {
+    is_on_the_edge(watts, sheet, outage, target_minutes)
+      and is_plan_answer(answer, sheet, outage, watts)
+  }
+
+  claim if succeeds and result is :falls_short(answer) {
+    not lasts(sheet, outage, sheet.rows[0].watts, target_minutes)
+      and is_plan_answer(answer, sheet, outage, sheet.rows[0].watts)
+  }
 
   check_timed_stages(sheet, outage.stages)
   check_temperature_and_age(outage)
@@ -181,16 +191,19 @@ fn plan_minutes(sheet: Datasheet, outage: Outage, ending: Ending, final_watts: F
 fn heaviest_lasting(sheet: Datasheet, outage: Outage, ending: Ending, target: F64) -> F64? {
   proved require is_plannable(sheet, outage), is_ending(ending, sheet, outage)
 
-  claim if result is some(watts) { is_allowed_load(sheet, outage.stages, watts) }
+  claim if result is some(watts) { is_on_the_edge(watts, sheet, outage, target) }
+  claim if result is none { not lasts(sheet, outage, sheet.rows[0].watts, target) }
 
   var lasting = sheet.lightest_watts()
   var too_heavy = outage.stages.last()?.watts else sheet.heaviest_watts()
   if plan_minutes(sheet, outage, ending, too_heavy) >= target { return too_heavy }
-  if plan_minutes(sheet, outage, ending, lasting) < target { return none }
+  if not (plan_minutes(sheet, outage, ending, lasting) >= target) { return none }
   while middle_float(lasting, too_heavy) is some(watts) {
     decreases Int(too_heavy.bits()) - Int(lasting.bits())
     invariant is_allowed_load(sheet, outage.stages, lasting)
     invariant is_allowed_load(sheet, outage.stages, too_heavy)
+    invariant lasting <= too_heavy
+    invariant lasts(sheet, outage, lasting, target) and not lasts(sheet, outage, too_heavy, target)
 
     if plan_minutes(sheet, outage, ending, watts) >= target {
       lasting = watts
@@ -208,6 +221,7 @@ fn middle_float(low: F64, high: F64) -> F64? {
   proved require 0.0 < low < F64.infinity(), 0.0 < high < F64.infinity()
 
   claim if result is some(middle) { low < middle < high }
+  claim if result is none and low < high { identical(high, next_float(low)) }
 
   if high.bits() <= low.bits() + 1 { return none }
   F64.from_bits(low.bits() + (high.bits() - low.bits()) / 2)
@@ -316,6 +330,26 @@ spec fn is_plan_answer(answer: PlanRuntime, sheet: Datasheet, outage: Outage, wa
     and (every i in 0..last { identical(answer.shares[i], share_of(sheet, outage, i)) })
     and identical(answer.shares[last], left_before(sheet, outage, last))
     and every i in last + 1..answer.shares.size { answer.shares[i] == 0.0 }
+}
+
+// Whether a final load lasts the target, and the next float up is either ruled out or falls short.
+internal spec fn is_on_the_edge(watts: F64, sheet: Datasheet, outage: Outage, target: F64) -> Bool {
+  is_allowed_load(sheet, outage.stages, watts)
+    and lasts(sheet, outage, watts, target)
+    and not (is_allowed_load(sheet, outage.stages, next_float(watts))
+      and lasts(sheet, outage, next_float(watts), target))
+}
+
+internal spec fn lasts(sheet: Datasheet, outage: Outage, final_watts: F64, target: F64) -> Bool {
+  stated_minutes(sheet, outage, final_watts) >= target
+}
+
+internal spec fn next_float(watts: F64) -> F64 {
+  opaque
+
+  claim if 0.0 < watts < F64.infinity() { watts < result and result.bits() == watts.bits() + 1 }
+
+  if 0.0 < watts < F64.infinity() { F64.from_bits(watts.bits() + 1) } else { watts }
 }
 
 spec fn is_ending(ending: Ending, sheet: Datasheet, outage: Outage) -> Bool {

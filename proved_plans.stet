@@ -35,6 +35,31 @@ pub proof fn harsher_plan_never_lasts_longer(
   plan_falls_from(sheet, mild, harsh, mild_watts, harsh_watts, 0)
 }
 
+pub proof fn kept_load_lasts(sheet: Datasheet, outage: Outage, target: F64) {
+  require is_plannable(sheet, outage), 0.0 < target < F64.infinity()
+
+  claim if load_to_keep(sheet, outage, target) is :keep(watts, _) {
+    plan_runtime(sheet, outage, watts).minutes >= target
+  }
+}
+
+// A final load that would last the target is never withheld, nor passed over for a lighter one.
+pub proof fn no_heavier_load_lasts(sheet: Datasheet, outage: Outage, target: F64, watts: F64) {
+  require is_real_plan(sheet, outage, watts), 0.0 < target < F64.infinity()
+
+  claim if plan_runtime(sheet, outage, watts).minutes >= target {
+    load_to_keep(sheet, outage, target) is :keep(kept, _) and kept >= watts
+  }
+
+  lighter_load_lasts(sheet, outage, target, sheet.rows[0].watts, watts)
+  if load_to_keep(sheet, outage, target) returns :keep(kept, _) and kept < watts {
+    prove is_on_the_edge(kept, sheet, outage, target)
+    prove 0.0 < kept < watts < F64.infinity()
+    next_float_is_nearest(kept, watts)
+    lighter_load_lasts(sheet, outage, target, next_float(kept), watts)
+  }
+}
+
 // The prover only follows a division's rounding for numbers of these sizes. The code has no such
 // limits, and tests/plan_rules.tests tries it beyond them.
 spec fn is_real_plan(sheet: Datasheet, outage: Outage, final_watts: F64) -> Bool {
@@ -77,6 +102,28 @@ spec fn is_sound_at(sheet: Datasheet, outage: Outage, i: Int) -> Bool {
   0 <= i <= outage.stages.size
     and 0.0 <= left_before(sheet, outage, i) <= 1.0
     and start_of(outage, i) >= 0.0
+}
+
+proof fn lighter_load_lasts(
+  sheet: Datasheet,
+  outage: Outage,
+  target: F64,
+  lighter: F64,
+  watts: F64,
+) {
+  require is_real_plan(sheet, outage, watts), sheet.rows[0].watts <= lighter <= watts
+
+  claim is_allowed_load(sheet, outage.stages, lighter)
+  claim if lasts(sheet, outage, watts, target) { lasts(sheet, outage, lighter, target) }
+
+  plan_falls_from(sheet, outage, outage, lighter, watts, 0)
+  prove stated_minutes(sheet, outage, watts) <= stated_minutes(sheet, outage, lighter)
+}
+
+proof fn next_float_is_nearest(low: F64, high: F64) {
+  require 0.0 < low < high < F64.infinity()
+
+  claim low < next_float(low) <= high
 }
 
 proof fn plan_falls_from(
