@@ -35,6 +35,26 @@ pub proof fn harsher_plan_never_lasts_longer(
   plan_falls_from(sheet, mild, harsh, mild_watts, harsh_watts, 0)
 }
 
+// A plan lasts no less than its first load would alone, and no longer than its final load would.
+// Bounding the rounding takes narrower sizes than the other rules do.
+pub proof fn plan_lies_between_its_loads(sheet: Datasheet, outage: Outage, final_watts: F64) {
+  require is_real_plan(sheet, outage, final_watts), has_bounded_rounding(sheet, outage)
+
+  spec first_watts = load_in(outage, final_watts, 0)
+  spec rounding = slack(outage.stages.size)
+
+  claim plan_runtime(sheet, outage, final_watts).minutes
+    >= runtime(sheet, at(outage, first_watts)).minutes * (1.0 - rounding)
+  claim plan_runtime(sheet, outage, final_watts).minutes
+    <= runtime(sheet, at(outage, final_watts)).minutes * (1.0 + rounding)
+
+  derated_is_the_runtime(sheet, outage, first_watts)
+  derated_is_the_runtime(sheet, outage, final_watts)
+  starts_between(derated(sheet, outage, first_watts))
+  starts_between(derated(sheet, outage, final_watts))
+  stays_between_from(sheet, outage, final_watts, 0)
+}
+
 pub proof fn kept_load_lasts(sheet: Datasheet, outage: Outage, target: F64) {
   require is_plannable(sheet, outage), 0.0 < target < F64.infinity()
 
@@ -67,6 +87,17 @@ spec fn is_real_plan(sheet: Datasheet, outage: Outage, final_watts: F64) -> Bool
     and is_allowed_load(sheet, outage.stages, final_watts)
     and sheet.rows[0].minutes <= 1e50
     and every i in 0..outage.stages.size { outage.stages[i].minutes >= 1e-50 }
+}
+
+spec fn has_bounded_rounding(sheet: Datasheet, outage: Outage) -> Bool {
+  sheet.rows[0].minutes <= 1e20
+    and outage.stages.size <= 1_000_000_000
+    and every i in 0..outage.stages.size { outage.stages[i].minutes >= 1e-20 }
+}
+
+// The relative error that's allowed for a number of timed stages.
+spec fn slack(stages: Int) -> F64 {
+  if 0 <= stages <= 1_000_000_000 { F64(stages) * 1e-14 } else { 0.0 }
 }
 
 spec fn is_harsher_outage(harsh: Outage, mild: Outage) -> Bool {
@@ -209,6 +240,115 @@ proof fn lasts_past_start(sheet: Datasheet, outage: Outage, final_watts: F64, i:
   }
 }
 
+// Whether the string would still be within the bounds, if the rest of it went to the first load or
+// to the final one.
+spec fn is_between_at(sheet: Datasheet, outage: Outage, final_watts: F64, i: Int) -> Bool {
+  first = derated(sheet, outage, load_in(outage, final_watts, 0))
+  last = derated(sheet, outage, final_watts)
+  (start, left) = (start_of(outage, i), left_before(sheet, outage, i))
+  start + left * first >= first * (1.0 - slack(i))
+    and start + left * last <= last * (1.0 + slack(i))
+    and (i == 0 or first >= 1e-20)
+}
+
+proof fn stays_between_from(sheet: Datasheet, outage: Outage, final_watts: F64, i: Int) {
+  require is_real_plan(sheet, outage, final_watts), has_bounded_rounding(sheet, outage)
+  require is_sound_at(sheet, outage, i), is_between_at(sheet, outage, final_watts, i)
+  decreases outage.stages.size - i
+
+  spec first = derated(sheet, outage, load_in(outage, final_watts, 0))
+  spec last = derated(sheet, outage, final_watts)
+
+  claim minutes_from(sheet, outage, final_watts, i) >= first * (1.0 - slack(outage.stages.size))
+  claim minutes_from(sheet, outage, final_watts, i) <= last * (1.0 + slack(outage.stages.size))
+
+  (start, left) = (start_of(outage, i), left_before(sheet, outage, i))
+  full = derated(sheet, outage, load_in(outage, final_watts, i))
+  later_stage_lasts_longer(sheet, outage, final_watts, 0, i)
+  later_stage_lasts_longer(sheet, outage, final_watts, i, outage.stages.size)
+  derated_is_bounded(sheet, outage, final_watts)
+  if runs_out(sheet, outage, i) {
+    prove ending_index(sheet, outage, i) == i
+    ends_between(start, left, first, full, last, i, outage.stages.size)
+  } else {
+    stage_is_carried(sheet, outage, final_watts, i)
+    step_stays_between(start, left, first, full, last, outage.stages[i].minutes, i)
+    stays_between_from(sheet, outage, final_watts, i + 1)
+  }
+}
+
+proof fn later_stage_lasts_longer(
+  sheet: Datasheet,
+  outage: Outage,
+  final_watts: F64,
+  i: Int,
+  j: Int,
+) {
+  require is_real_plan(sheet, outage, final_watts), 0 <= i <= j <= outage.stages.size
+  decreases j - i
+
+  claim derated(sheet, outage, load_in(outage, final_watts, i))
+    <= derated(sheet, outage, load_in(outage, final_watts, j))
+
+  if i < j {
+    derated_falls(
+      sheet,
+      outage,
+      outage,
+      load_in(outage, final_watts, i + 1),
+      load_in(outage, final_watts, i),
+    )
+    later_stage_lasts_longer(sheet, outage, final_watts, i + 1, j)
+  }
+}
+
+proof fn starts_between(full: F64) {
+  require 0.0 <= full < F64.infinity()
+
+  claim full * (1.0 - slack(0)) <= 0.0 + 1.0 * full <= full * (1.0 + slack(0))
+}
+
+proof fn ends_between(start: F64, left: F64, first: F64, full: F64, last: F64, i: Int, count: Int) {
+  require 0.0 <= start, 0.0 <= left <= 1.0, 0.0 <= first <= full <= last <= 1e20
+  require 0 <= i <= count <= 1_000_000_000
+  require start + left * first >= first * (1.0 - slack(i))
+  require start + left * last <= last * (1.0 + slack(i))
+
+  claim first * (1.0 - slack(count)) <= start + left * full <= last * (1.0 + slack(count))
+
+  prove 0.0 <= slack(i) <= slack(count) <= 0.1
+  prove first * (1.0 - slack(count)) <= first * (1.0 - slack(i))
+  prove last * (1.0 + slack(i)) <= last * (1.0 + slack(count))
+  prove 0.0 <= left * first <= left * full <= left * last
+
+  sum_falls(start, left * full, start, left * first)
+  sum_falls(start, left * last, start, left * full)
+}
+
+proof fn step_stays_between(
+  start: F64,
+  left: F64,
+  first: F64,
+  full: F64,
+  last: F64,
+  length: F64,
+  i: Int,
+) {
+  require 0.0 <= start, 0.0 <= left <= 1.0, 1e-20 <= first <= full <= last <= 1e20
+  require 1e-20 <= length < left * full, 0 <= i < 1_000_000_000
+  require start + left * first >= first * (1.0 - slack(i))
+  require start + left * last <= last * (1.0 + slack(i))
+
+  claim (start + length) + (left - length / full) * first >= first * (1.0 - slack(i + 1))
+  claim (start + length) + (left - length / full) * last <= last * (1.0 + slack(i + 1))
+
+  share_fits(left, full, length)
+  prove 0.5 <= 1.0 - slack(i + 1) <= (1.0 - slack(i)) - 8e-15 and 1.0 - slack(i) <= 1.0
+  prove (1.0 + slack(i)) + 8e-15 <= 1.0 + slack(i + 1) <= 1.5 and 1.0 + slack(i) >= 1.0
+  prove start <= start + left * last
+  prove start <= 2e20
+}
+
 // What's known after a stage that the string outlasts.
 proof fn stage_is_carried(sheet: Datasheet, outage: Outage, final_watts: F64, i: Int) {
   require is_real_plan(sheet, outage, final_watts), is_sound_at(sheet, outage, i)
@@ -226,6 +366,12 @@ proof fn stage_is_carried(sheet: Datasheet, outage: Outage, final_watts: F64, i:
   derated_is_bounded(sheet, outage, outage.stages[i].watts)
   share_never_adds(full, left_before(sheet, outage, i))
   share_fits(left_before(sheet, outage, i), full, length)
+}
+
+proof fn derated_is_the_runtime(sheet: Datasheet, outage: Outage, watts: F64) {
+  require is_answerable(sheet, at(outage, watts))
+
+  claim identical(runtime(sheet, at(outage, watts)).minutes, derated(sheet, outage, watts))
 }
 
 proof fn derated_falls(sheet: Datasheet, mild: Outage, harsh: Outage, lighter: F64, heavier: F64) {
