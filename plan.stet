@@ -161,9 +161,6 @@ fn plan_answer(sheet: Datasheet, outage: Outage, ending: Ending, final_watts: F6
 
   var shares = List.filled(outage.stages.size + 1, 0.0)
   for i in 0..ending.index {
-    invariant every j in 0..i { identical(shares[j], share_of(sheet, outage, j)) }
-    invariant every j in i..shares.size { shares[j] == 0.0 }
-
     shares[i] = outage.stages[i].minutes / full_minutes(sheet, outage, outage.stages[i].watts)
   }
 

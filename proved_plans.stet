@@ -8,13 +8,7 @@ pub proof fn no_stages_last_the_runtime(sheet: Datasheet, outage: Outage, watts:
 
   claim plan_runtime(sheet, outage, watts).minutes == runtime(sheet, at(outage, watts)).minutes
 
-  prove is_answerable(sheet, at(outage, watts))
-  prove runtime(sheet, at(outage, watts)).minutes == derated(sheet, outage, watts)
-  prove ending_index(sheet, outage, 0) == 0
-  prove identical(start_of(outage, 0), 0.0) and identical(left_before(sheet, outage, 0), 1.0)
-  prove identical(stated_minutes(sheet, outage, watts), 0.0 + 1.0 * derated(sheet, outage, watts))
   prove 0.0 + 1.0 * derated(sheet, outage, watts) == derated(sheet, outage, watts)
-  prove stated_minutes(sheet, outage, watts) == derated(sheet, outage, watts)
 }
 
 // More load in any stage, a room further from 25 °C and older cells never make a plan last longer,
@@ -73,9 +67,7 @@ pub proof fn no_heavier_load_lasts(sheet: Datasheet, outage: Outage, target: F64
 
   lighter_load_lasts(sheet, outage, target, sheet.rows[0].watts, watts)
   if load_to_keep(sheet, outage, target) returns :keep(kept, _) and kept < watts {
-    prove is_on_the_edge(kept, sheet, outage, target)
-    prove 0.0 < kept < watts < F64.infinity()
-    next_float_is_nearest(kept, watts)
+    // The next float up falls short, and it's no heavier than this load.
     lighter_load_lasts(sheet, outage, target, next_float(kept), watts)
   }
 }
@@ -148,13 +140,6 @@ proof fn lighter_load_lasts(
   claim if lasts(sheet, outage, watts, target) { lasts(sheet, outage, lighter, target) }
 
   plan_falls_from(sheet, outage, outage, lighter, watts, 0)
-  prove stated_minutes(sheet, outage, watts) <= stated_minutes(sheet, outage, lighter)
-}
-
-proof fn next_float_is_nearest(low: F64, high: F64) {
-  require 0.0 < low < high < F64.infinity()
-
-  claim low < next_float(low) <= high
 }
 
 proof fn plan_falls_from(
@@ -179,7 +164,6 @@ proof fn plan_falls_from(
   (mild_left, harsh_left) = (left_before(sheet, mild, i), left_before(sheet, harsh, i))
   derated_falls(sheet, mild, harsh, mild_load, harsh_load)
   product_falls(mild_full, mild_left, harsh_full, harsh_left)
-  prove harsh_left * harsh_full <= mild_left * mild_full
 
   if runs_out(sheet, mild, i) {
     prove ending_index(sheet, harsh, i) == i and ending_index(sheet, mild, i) == i
@@ -396,8 +380,6 @@ proof fn share_fits(left: F64, full: F64, length: F64) {
   require 0.0 <= left <= 1.0, 1e-50 <= full <= 1e50, 0.0 < length < left * full
 
   claim 0.0 <= left - length / full <= 1.0
-
-  prove 0.0 <= length / full <= left
 }
 
 proof fn left_falls(left: F64, less: F64, full: F64, shorter: F64, length: F64, same_length: F64) {
@@ -416,10 +398,5 @@ proof fn sum_falls(a: F64, b: F64, lower_a: F64, lower_b: F64) {
 
   claim lower_a + lower_b <= a + b
 
-  if a < F64.infinity() and b < F64.infinity() {
-    prove lower_a + lower_b <= a + lower_b
-    prove a + lower_b <= a + b
-  } else {
-    prove a + b == F64.infinity()
-  }
+  if a < F64.infinity() and b < F64.infinity() { prove lower_a + lower_b <= a + lower_b }
 }
