@@ -1,5 +1,5 @@
 # autonomy
-A Stet package that says how long a string of battery cells will carry a load. Give it the maker's runtime table at 25 °C, the load, the room's temperature and the cells' age. It returns the minutes of runtime, derated for end of life, temperature and age, and the minutes that each watt of shed load buys back.
+A Stet package that says how long a string of battery cells will carry a load. Give it the maker's runtime table at 25 °C, the load, the room's temperature and the cells' age. It returns the minutes of runtime, derated for end of life, temperature and age, and the minutes that each watt of shed load buys back. For an outage whose load is shed in stages, it says how long the plan lasts, and what load can be kept for the time that you need.
 
 ## Using it
 In your project, run `stet add DIR facilities/autonomy`, where DIR is this folder. It needs no grants.
@@ -29,6 +29,8 @@ demo/main.stet is a longer example. To build it here, run `stet build demo/main.
 | `Datasheet.new(rows)` | Checks the maker's table | An empty table, or the first bad row, as `:bad_row(number, fault)`. Rows count from 1 |
 | `runtime(sheet, conditions)` | Returns `minutes`, `minutes_per_watt_shed` and `mode` | A load outside the table, a temperature below absolute zero, a negative age, a NaN or an infinity |
 | `nameplate_runtime(sheet, conditions)` | The same, without the end-of-life derating | The same |
+| `plan_runtime(sheet, outage, final_watts)` | Returns a plan's `minutes`, `runs_out_in_stage`, `shares` and `mode` | The first bad stage, as `:bad_stage(number, fault)`, and a temperature or an age as above |
+| `load_to_keep(sheet, outage, target_minutes)` | Returns `:keep(watts, answer)` or `:falls_short(answer)` | The same, and a target that isn't a finite number above 0 |
 
 Loads have to strictly increase, and runtimes must never increase. Each load is above 0 and each runtime is 0 or more. Both have to be finite, as does the gain per watt between two rows, which is largest at the lighter one.
 
@@ -52,6 +54,49 @@ Between the two rows that bracket the load, the energy that the string delivers 
 
 `minutes_per_watt_shed` is the slope of the runtime at the load, toward lighter loads, and is derated as the runtime is. On a row it comes from that row and the next lighter one, and at the table's lightest load it's none. It grows as load is shed, so shedding as far as the next lighter row buys **at least** the gain times the watts shed, apart from rounding.
 
+## Shedding load in stages
+A plan has zero or more timed stages, and then a final load that runs until the string is spent. Stages count from 1, and the final load is the last. An `Outage` holds the timed stages, with one temperature and one age for the whole plan.
+
+```stet
+import facilities/autonomy { Datasheet, Outage, Row, Stage }
+
+fn main() {
+  sheet = Datasheet.new([
+    Row { watts: 500, minutes: 60 },
+    Row { watts: 1000, minutes: 24 },
+    Row { watts: 2000, minutes: 8 },
+  ])
+
+  outage = Outage {
+    stages: [Stage { watts: 2000, minutes: 2 }, Stage { watts: 1000, minutes: 6 }],
+    celsius: 25,
+    age_months: 0,
+  }
+
+  // How long does my plan last, if it ends with 500 W?
+  plan = autonomy.plan_runtime(sheet, outage, final_watts: 500)
+  Console.print("{plan.minutes.to_fixed(1)} minutes")  // 26.0 minutes
+  Console.print("it runs out in stage {plan.runs_out_in_stage}")  // 3
+  for share in plan.shares { Console.print(share.to_fixed(4)) }  // 0.3125, 0.3125 and 0.3750
+
+  // What load can I keep, to last 20 minutes from the start of the outage?
+  match autonomy.load_to_keep(sheet, outage, target_minutes: 20) {
+    :keep(watts, _) => Console.print("keep {watts.floor()} W")  // keep 692 W
+    :falls_short(best) => Console.print("no load lasts: {best.minutes.to_fixed(1)} minutes at best")
+  }
+}
+```
+
+**How long it lasts.** The string starts full, and a timed stage uses a share of it: its length divided by the derated runtime at its load. The string runs out in the first stage where the share that's left, times that runtime, is no more than the stage's length, or else in the final stage. That stage lasts that long and uses all that's left, and later ones use nothing. Plans are always derated, so they have no nameplate mode, and they have no gain per watt.
+
+**Adding up shares is an estimate,** which ignores the charge that cells recover under a lighter load. It can also overstate what a part-spent string gives a heavier load, so a plan may only step down.
+
+**What load you can keep.** `:keep` holds the heaviest final load with which the plan lasts at least the target, and that plan's answer. The load is inside the table, and no heavier than the last timed stage's. It has nothing to spare, so round it down and never up. If the string runs out in a timed stage but after the target, you get the last timed stage's load, and `runs_out_in_stage` shows that it's never reached. If even the table's lightest load falls short, you get `:falls_short`, with no load, and the plan's answer at that lightest load.
+
+Nothing is rounded before it's compared. So a stage or a target that ends just as the string does on paper may fall on either side.
+
+**Refusals.** Every stage is checked, even one that the string never reaches. Its fault is `:load_outside_table(lightest, heaviest)`, `:invalid_length` if its length isn't a finite number above 0, or `:load_rising` if its load is above the previous stage's. An equal load is fine.
+
 ## Nameplate mode
 `nameplate_runtime` is for comparing results with a datasheet, and not for sizing a string. It's marked as an opt-out, and its answers have the mode `:nameplate`. To ban it, put this in your project's package.stet, and a program that calls it won't build:
 
@@ -63,10 +108,10 @@ Between the two rows that bracket the load, the energy that the string delivers 
 A ban stops the call. It can't stop a program from reading the rows that it passed in, or from dividing an answer by 0.8.
 
 ## What's proved
-These hold for every input, in both modes, with floating-point rounding counted.
+These hold for every table and every steady load, in both modes, with floating-point rounding counted.
 - A table is accepted exactly when it meets the rules above, and a refusal names its first bad row and a fault that the row really has. Here "too steep" means that the library's formula for the gain overflows.
 - Conditions are refused only for the reasons above, and always for those. The reason that's given is true of them, and a refused load comes with the table's real lightest and heaviest loads.
-- No call panics. If your program says `must not panic`, also write `claim never panics` in the function that calls `runtime`, or its release is refused.
+- No call panics. If your program says `must not panic`, also write `claim never panics` in the function that calls `runtime` or asks about a plan, or its release is refused.
 - Runtime never rises as the load grows, the room moves away from 25 °C in either direction, or the cells age.
 - A load inside the table is read from the two rows that bracket it, and so is the gain per watt.
 - The runtime and the gain are that reading times the shares in the table above, at exactly those rates.
@@ -77,16 +122,31 @@ These hold for every input, in both modes, with floating-point rounding counted.
 - Each answer is marked with the mode that was asked for.
 - The gain per watt is finite and never negative, and is missing only at the lightest load.
 
+These hold for every plan, with rounding counted.
+- A plan or a target is refused only for the reasons above, and always for those. The refusal gives the first fault in the order that NOTES.md lists, with the stage's number, and the table's real range if the load is outside it.
+- A plan's minutes, its shares and the stage where it runs out are as described above, as that's worked out in floats, and its answer is marked as derated.
+- With no timed stages, a plan lasts exactly the derated runtime at its load.
+- A load that you're told you can keep is allowed, lasts the target when you ask about that plan, and comes with that plan's answer.
+- You're only given no load if the table's lightest falls short, and then you get the plan's answer at that load.
+
+These hold for every plan whose table has no runtime above 10^50 minutes, and whose stages are each at least 10^-50 minutes long.
+- No allowed load that's heavier than the one you're told to keep lasts the target, and if you're given no load, none does.
+- More load in any stage, a room further from 25 °C or older cells never make a plan last longer, however small the step.
+- A plan lasts no less than its first load would alone, and no longer than its final load would, to one part in 10^14 for each timed stage. For this one the limits are 10^20 and 10^-20 minutes, and a billion stages.
+
 The proofs are about the library's arithmetic. They don't show that real cells follow this curve between rows, or lose runtime at these rates.
 
 ## What the compiler checks
-- Only `runtime` and `nameplate_runtime` give out what the library reads between a table's rows, whether a runtime or a slope. A new public function or method that called that code to get around a ban wouldn't build (test/routes.sh tries it). That doesn't cover one that works a figure out afresh from `sheet.rows`.
+- Only `runtime` and `nameplate_runtime` give out what the library reads between a table's rows, whether a runtime or a slope, and plans get theirs from `runtime`. A new public function or method that called that code to get around a ban wouldn't build (test/routes.sh tries it). That doesn't cover one that works a figure out afresh from `sheet.rows`.
 
 ## What's only tested
 - That shedding load, as far as the next lighter row, buys at least what the gain promised. It's tested on rows from the smallest float to the largest, to one part in 10^12, plus 2 × 10^-14 minutes.
 - That the reading between two rows is the energy's straight line divided by the load, and that the gain is its slope. The code and its claims use a rearranged formula, which tests/plain.tests compares with those words.
 - That a derated runtime doesn't outlast a new string whose runtime falls as a power of its load, for powers from 1 to 1.5 and rows up to four times the load apart.
 - That a row is refused as too steep only if its gain is too large for a float, which no table of real sizes comes near.
-- Which reason a refusal gives when several are true.
+- The last three rules for plans, beyond the sizes that they're proved for. They're tested from the smallest float to the largest.
+- That a plan's shares are each from 0 to 1, and add up to 1 apart from rounding.
+- That both questions together take under half a second for 10,000 stages (test/long_plan.stet). They take a few milliseconds.
+- Which reason is given when a table's row or a steady load's conditions have several faults.
 - The wording of every refusal, word for word.
-- That a site's ban stops a build, that the package's private parts can't be used to get around it, and that a caller can't make or change an answer (test/policy.sh).
+- That a site's ban stops a build, that the package's private parts can't be used to get around it, and that a caller can't make or change a `Runtime` or a `PlanRuntime` (test/policy.sh). Plans still build under a ban.
