@@ -191,37 +191,32 @@ fn heaviest_lasting(sheet: Datasheet, outage: Outage, ending: Ending, target: F6
   claim if result is some(watts) { is_on_the_edge(watts, sheet, outage, target) }
   claim if result is none { not lasts(sheet, outage, sheet.rows[0].watts, target) }
 
-  var lasting = sheet.lightest_watts()
-  var too_heavy = outage.stages.last()?.watts else sheet.heaviest_watts()
-  if plan_minutes(sheet, outage, ending, too_heavy) >= target { return too_heavy }
-  if not (plan_minutes(sheet, outage, ending, lasting) >= target) { return none }
-  while middle_float(lasting, too_heavy) is some(watts) {
-    decreases Int(too_heavy.bits()) - Int(lasting.bits())
-    invariant is_allowed_load(sheet, outage.stages, lasting)
-    invariant is_allowed_load(sheet, outage.stages, too_heavy)
-    invariant lasting <= too_heavy
-    invariant lasts(sheet, outage, lasting, target) and not lasts(sheet, outage, too_heavy, target)
+  lightest = sheet.lightest_watts()
+  heaviest = outage.stages.last()?.watts else sheet.heaviest_watts()
+  if plan_minutes(sheet, outage, ending, heaviest) >= target { return heaviest }
+  if not (plan_minutes(sheet, outage, ending, lightest) >= target) { return none }
 
-    if plan_minutes(sheet, outage, ending, watts) >= target {
-      lasting = watts
+  // Positive floats are in the same order as their bits, so this takes at most 63 steps.
+  var lasting = lightest.bits(), too_heavy = heaviest.bits()
+  while too_heavy - lasting > 1 {
+    invariant lightest.bits() <= lasting <= too_heavy <= heaviest.bits()
+    invariant lasts(sheet, outage, F64.from_bits(lasting), target)
+    invariant not lasts(sheet, outage, F64.from_bits(too_heavy), target)
+
+    middle = lasting + (too_heavy - lasting) / 2
+    prove lightest < F64.from_bits(middle) < heaviest
+    if plan_minutes(sheet, outage, ending, F64.from_bits(middle)) >= target {
+      lasting = middle
     } else {
-      too_heavy = watts
+      too_heavy = middle
     }
   }
 
-  lasting
-}
-
-// Positive floats are in the same order as their bits. Halving those, and not the difference of the
-// two floats, ends a search within 63 steps.
-fn middle_float(low: F64, high: F64) -> F64? {
-  proved require 0.0 < low < F64.infinity(), 0.0 < high < F64.infinity()
-
-  claim if result is some(middle) { low < middle < high }
-  claim if result is none and low < high { identical(high, next_float(low)) }
-
-  if high.bits() <= low.bits() + 1 { return none }
-  F64.from_bits(low.bits() + (high.bits() - low.bits()) / 2)
+  prove too_heavy == lasting + 1
+  prove lightest <= F64.from_bits(lasting) <= heaviest
+  prove F64.from_bits(lasting).bits() == lasting
+  prove identical(next_float(F64.from_bits(lasting)), F64.from_bits(too_heavy))
+  F64.from_bits(lasting)
 }
 
 // How long a full string would carry a load.
