@@ -111,7 +111,7 @@ A ban stops the call. It can't stop a program from reading the rows that it pass
 These hold for every table and every steady load, in both modes, with floating-point rounding counted.
 - A table is accepted exactly when it meets the rules above, and a refusal names its first bad row and a fault that the row really has. Here "too steep" means that the library's formula for the gain overflows.
 - Conditions are refused only for the reasons above, and always for those. The reason that's given is true of them, and a refused load comes with the table's real lightest and heaviest loads.
-- No call panics. If your program says `must not panic`, also write `claim never panics` in the function that calls `runtime` or asks about a plan, or its release is refused.
+- No call panics. If your program says `must not panic`, also write `claim never panics` in the function that calls `runtime`, or its release is refused. That isn't enough for the two questions about a plan, though they're proved not to panic here, so a program that asks them has to say `must only panic explicitly` instead.
 - Runtime never rises as the load grows, the room moves away from 25 °C in either direction, or the cells age.
 - A load inside the table is read from the two rows that bracket it, and so is the gain per watt.
 - The runtime and the gain are that reading times the shares in the table above, at exactly those rates.
