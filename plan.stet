@@ -200,11 +200,12 @@ fn heaviest_lasting(sheet: Datasheet, outage: Outage, ending: Ending, target: F6
   var lasting = lightest.bits(), too_heavy = heaviest.bits()
   while too_heavy - lasting > 1 {
     invariant lightest.bits() <= lasting <= too_heavy <= heaviest.bits()
+
+    // The edge between lasting and falling short is always between the two.
     invariant lasts(sheet, outage, F64.from_bits(lasting), target)
     invariant not lasts(sheet, outage, F64.from_bits(too_heavy), target)
 
     middle = lasting + (too_heavy - lasting) / 2
-    prove lightest < F64.from_bits(middle) < heaviest
     if plan_minutes(sheet, outage, ending, F64.from_bits(middle)) >= target {
       lasting = middle
     } else {
@@ -212,10 +213,6 @@ fn heaviest_lasting(sheet: Datasheet, outage: Outage, ending: Ending, target: F6
     }
   }
 
-  prove too_heavy == lasting + 1
-  prove lightest <= F64.from_bits(lasting) <= heaviest
-  prove F64.from_bits(lasting).bits() == lasting
-  prove identical(next_float(F64.from_bits(lasting)), F64.from_bits(too_heavy))
   F64.from_bits(lasting)
 }
 

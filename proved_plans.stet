@@ -196,12 +196,6 @@ proof fn plan_falls_from(
       start_of(harsh, i),
       harsh.stages[i].minutes,
     )
-    sum_falls(
-      start_of(harsh, i),
-      harsh.stages[i].minutes,
-      start_of(mild, i),
-      mild.stages[i].minutes,
-    )
     plan_falls_from(sheet, mild, harsh, mild_watts, harsh_watts, i + 1)
   }
 }
