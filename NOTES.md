@@ -9,15 +9,18 @@ None.
 3. My table is refused unless its loads strictly increase and its runtimes never increase, and I'm told the first bad row.
 4. A load inside my table is answered from the two rows that bracket it.
 5. My derated runtime is never above the nameplate runtime.
-6. I never get a nameplate figure unmarked, or in a program whose policy bans it.
+6. I never get a nameplate figure, for a steady load or a plan, unmarked or in a program whose policy bans it. A ban on `nameplate_runtime` covers both.
 7. Shedding load is never said to cost me runtime, and what it's said to buy is the slope of the runtime that I was given.
 8. Between two rows, I'm never promised more than the straight line between their runtimes, apart from rounding.
 9. Shedding load as far as the next lighter row buys me at least what I was told, apart from rounding.
 10. A load that I'm told I can keep really lasts the target when I ask about that plan, with rounding counted, and no heavier load that's allowed does.
-11. More load in any stage, a room further from 25 °C or older cells never make a plan last longer, however small the step.
-12. A plan lasts no less than its first load would alone, and no longer than its final load would, apart from rounding.
-13. A plan is always derated, and its answer is marked so.
+11. More load in any stage, a room further from 25 °C or older cells never make a plan last longer, in either mode, however small the step.
+12. A plan lasts no less than its first load would alone, and no longer than its final load would, in the same mode and apart from rounding.
+13. A plan is derated unless I ask for nameplate mode, and its answer is marked with its mode. What load I can keep is always derated.
 14. When no load lasts my target, I'm given no load, and can't mistake that for success.
+15. A plan's derated minutes are never above its nameplate minutes, with rounding counted.
+16. With no timed stages, a plan's nameplate minutes are exactly the nameplate runtime at its load.
+17. A plan is refused for the same reasons in both modes, in the same order and the same words.
 
 ## Other rules
 - A table of one row is accepted, and answers only that row's load.
