@@ -16,7 +16,8 @@ pub type RowFault = datasheet.RowFault
 
 // A ban names only `nameplate_runtime`, so nothing else that's public may reach an underated
 // figure.
-claim never uses runtime_in except [runtime, nameplate_runtime]
+claim never uses runtime_in except [runtime, nameplate_runtime, full_minutes]
+claim never uses full_minutes except [plan_runtime, load_to_keep]
 claim never uses datasheet.minutes_at except [runtime_in]
 claim never uses datasheet.gain_at except [runtime_in]
 claim never uses datasheet.interpolate except [runtime_in]

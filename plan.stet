@@ -37,7 +37,6 @@ pub StageFault is Shown {
 }
 
 pub type PlanRuntime {
-  // This is always `:derated`.
   pub readonly mode: Mode,
   // From the start of the outage until the string is spent.
   pub readonly minutes: F64,
@@ -56,7 +55,7 @@ pub fn plan_runtime(sheet: Datasheet, outage: Outage, final_watts: F64) -> PlanR
   claim succeeds
     == (is_plannable(sheet, outage) and is_allowed_load(sheet, outage.stages, final_watts))
   claim if fails PlanError(reason) { is_first_plan_fault(reason, sheet, outage, final_watts) }
-  claim if succeeds { is_plan_answer(result, sheet, outage, final_watts) }
+  claim if succeeds { is_plan_answer(:derated, result, sheet, outage, final_watts) }
 
   check_timed_stages(sheet, outage.stages)
   if stage_fault(sheet, final_watts, none, outage.stages.last()) is some(fault) {
@@ -64,7 +63,7 @@ pub fn plan_runtime(sheet: Datasheet, outage: Outage, final_watts: F64) -> PlanR
   }
 
   check_temperature_and_age(outage)
-  plan_answer(sheet, outage, find_ending(sheet, outage), final_watts)
+  plan_answer(:derated, sheet, outage, find_ending(:derated, sheet, outage), final_watts)
 }
 
 // Finds the heaviest final load with which a plan lasts a target, from the start of the outage. The
@@ -76,22 +75,22 @@ pub fn load_to_keep(sheet: Datasheet, outage: Outage, target_minutes: F64) -> Lo
   claim if fails PlanError(reason) { is_first_outage_fault(reason, sheet, outage) }
   claim if succeeds and result is :keep(watts, answer) {
     is_on_the_edge(watts, sheet, outage, target_minutes)
-      and is_plan_answer(answer, sheet, outage, watts)
+      and is_plan_answer(:derated, answer, sheet, outage, watts)
   }
 
   claim if succeeds and result is :falls_short(answer) {
     not lasts(sheet, outage, sheet.rows[0].watts, target_minutes)
-      and is_plan_answer(answer, sheet, outage, sheet.rows[0].watts)
+      and is_plan_answer(:derated, answer, sheet, outage, sheet.rows[0].watts)
   }
 
   check_timed_stages(sheet, outage.stages)
   check_temperature_and_age(outage)
   if not is_duration(target_minutes) { fail :invalid_target }
 
-  ending = find_ending(sheet, outage)
+  ending = find_ending(:derated, sheet, outage)
   match heaviest_lasting(sheet, outage, ending, target_minutes) {
-    some(watts) => :keep(watts, plan_answer(sheet, outage, ending, watts))
-    none => :falls_short(plan_answer(sheet, outage, ending, sheet.lightest_watts()))
+    some(watts) => :keep(watts, plan_answer(:derated, sheet, outage, ending, watts))
+    none => :falls_short(plan_answer(:derated, sheet, outage, ending, sheet.lightest_watts()))
   }
 }
 
@@ -133,18 +132,18 @@ data Ending { index: Size, start_minutes: F64, share_left: F64 }
 
 // Each step here rounds the same way as the runtimes move, so a harsher plan can't come out longer.
 // Rearranging the test or the sums, as by carrying minutes in place of a share, can lose that.
-fn find_ending(sheet: Datasheet, outage: Outage) -> Ending {
+fn find_ending(mode: Mode, sheet: Datasheet, outage: Outage) -> Ending {
   proved require is_plannable(sheet, outage)
 
-  claim is_ending(result, sheet, outage)
+  claim is_ending(mode, result, sheet, outage)
 
   var start_minutes = 0.0, share_left = 1.0
   for index, stage in outage.stages {
     invariant identical(start_minutes, start_of(outage, index))
-    invariant identical(share_left, left_before(sheet, outage, index))
-    invariant ending_index(sheet, outage, index) == ending_index(sheet, outage, 0)
+    invariant identical(share_left, left_before(mode, sheet, outage, index))
+    invariant ending_index(mode, sheet, outage, index) == ending_index(mode, sheet, outage, 0)
 
-    full = full_minutes(sheet, outage, stage.watts)
+    full = full_minutes(mode, sheet, outage, stage.watts)
     if share_left * full <= stage.minutes { return Ending { index, start_minutes, share_left } }
     start_minutes += stage.minutes
     share_left -= stage.minutes / full
@@ -153,48 +152,60 @@ fn find_ending(sheet: Datasheet, outage: Outage) -> Ending {
   Ending { index: outage.stages.size, start_minutes, share_left }
 }
 
-fn plan_answer(sheet: Datasheet, outage: Outage, ending: Ending, final_watts: F64) -> PlanRuntime {
+fn plan_answer(
+  mode: Mode,
+  sheet: Datasheet,
+  outage: Outage,
+  ending: Ending,
+  final_watts: F64,
+) -> PlanRuntime {
   proved require is_plannable(sheet, outage), is_allowed_load(sheet, outage.stages, final_watts)
-  proved require is_ending(ending, sheet, outage)
+  proved require is_ending(mode, ending, sheet, outage)
 
-  claim is_plan_answer(result, sheet, outage, final_watts)
+  claim is_plan_answer(mode, result, sheet, outage, final_watts)
 
   var shares = List.filled(outage.stages.size + 1, 0.0)
   for i in 0..ending.index {
-    shares[i] = outage.stages[i].minutes / full_minutes(sheet, outage, outage.stages[i].watts)
+    shares[i] = outage.stages[i].minutes / full_minutes(mode, sheet, outage, outage.stages[i].watts)
   }
 
   shares[ending.index] = ending.share_left
   PlanRuntime {
-    mode: :derated,
-    minutes: plan_minutes(sheet, outage, ending, final_watts),
+    mode,
+    minutes: plan_minutes(mode, sheet, outage, ending, final_watts),
     runs_out_in_stage: ending.index + 1,
     shares,
   }
 }
 
-fn plan_minutes(sheet: Datasheet, outage: Outage, ending: Ending, final_watts: F64) -> F64 {
+fn plan_minutes(
+  mode: Mode,
+  sheet: Datasheet,
+  outage: Outage,
+  ending: Ending,
+  final_watts: F64,
+) -> F64 {
   proved require is_plannable(sheet, outage), is_allowed_load(sheet, outage.stages, final_watts)
-  proved require is_ending(ending, sheet, outage)
+  proved require is_ending(mode, ending, sheet, outage)
 
-  claim identical(result, stated_minutes(sheet, outage, final_watts))
+  claim identical(result, stated_minutes(mode, sheet, outage, final_watts))
 
   watts = outage.stages.get(ending.index)?.watts else final_watts
-  ending.start_minutes + ending.share_left * full_minutes(sheet, outage, watts)
+  ending.start_minutes + ending.share_left * full_minutes(mode, sheet, outage, watts)
 }
 
 // Searches the floats themselves, since a load that was solved for could round to either side of
 // the target, and a level part of the table has many loads that last as long.
 fn heaviest_lasting(sheet: Datasheet, outage: Outage, ending: Ending, target: F64) -> F64? {
-  proved require is_plannable(sheet, outage), is_ending(ending, sheet, outage)
+  proved require is_plannable(sheet, outage), is_ending(:derated, ending, sheet, outage)
 
   claim if result is some(watts) { is_on_the_edge(watts, sheet, outage, target) }
   claim if result is none { not lasts(sheet, outage, sheet.rows[0].watts, target) }
 
   lightest = sheet.lightest_watts()
   heaviest = outage.stages.last()?.watts else sheet.heaviest_watts()
-  if plan_minutes(sheet, outage, ending, heaviest) >= target { return heaviest }
-  if not (plan_minutes(sheet, outage, ending, lightest) >= target) { return none }
+  if plan_minutes(:derated, sheet, outage, ending, heaviest) >= target { return heaviest }
+  if not (plan_minutes(:derated, sheet, outage, ending, lightest) >= target) { return none }
 
   // Positive floats are in the same order as their bits, so this takes at most 63 steps.
   var lasting = lightest.bits(), too_heavy = heaviest.bits()
@@ -206,7 +217,7 @@ fn heaviest_lasting(sheet: Datasheet, outage: Outage, ending: Ending, target: F6
     invariant not lasts(sheet, outage, F64.from_bits(too_heavy), target)
 
     middle = lasting + (too_heavy - lasting) / 2
-    if plan_minutes(sheet, outage, ending, F64.from_bits(middle)) >= target {
+    if plan_minutes(:derated, sheet, outage, ending, F64.from_bits(middle)) >= target {
       lasting = middle
     } else {
       too_heavy = middle
@@ -217,12 +228,12 @@ fn heaviest_lasting(sheet: Datasheet, outage: Outage, ending: Ending, target: F6
 }
 
 // How long a full string would carry a load.
-fn full_minutes(sheet: Datasheet, outage: Outage, watts: F64) -> F64 {
+fn full_minutes(mode: Mode, sheet: Datasheet, outage: Outage, watts: F64) -> F64 {
   proved require is_answerable(sheet, outage.at(watts))
 
-  claim identical(result, derated(sheet, outage, watts))
+  claim identical(result, steady_minutes(mode, sheet, outage, watts))
 
-  answer = runtime(sheet, outage.at(watts)) catch _ { never }
+  answer = runtime_in(mode, sheet, outage.at(watts)) catch _ { never }
   answer.minutes
 }
 
@@ -310,14 +321,22 @@ spec fn quotes_range(fault: StageFault, sheet: Datasheet) -> Bool {
     and heaviest == sheet.rows[sheet.rows.size - 1].watts
 }
 
-spec fn is_plan_answer(answer: PlanRuntime, sheet: Datasheet, outage: Outage, watts: F64) -> Bool {
-  last = ending_index(sheet, outage, 0)
-  answer.mode == :derated
-    and identical(answer.minutes, stated_minutes(sheet, outage, watts))
+spec fn is_plan_answer(
+  mode: Mode,
+  answer: PlanRuntime,
+  sheet: Datasheet,
+  outage: Outage,
+  watts: F64,
+) -> Bool {
+  last = ending_index(mode, sheet, outage, 0)
+  answer.mode == mode
+    and identical(answer.minutes, stated_minutes(mode, sheet, outage, watts))
     and answer.runs_out_in_stage == last + 1
     and answer.shares.size == outage.stages.size + 1
-    and (every i in 0..last { identical(answer.shares[i], share_of(sheet, outage, i)) })
-    and identical(answer.shares[last], left_before(sheet, outage, last))
+    and (every i in 0..last {
+      identical(answer.shares[i], share_of(mode, sheet, outage, i))
+    })
+    and identical(answer.shares[last], left_before(mode, sheet, outage, last))
     and every i in last + 1..answer.shares.size { answer.shares[i] == 0.0 }
 }
 
@@ -330,7 +349,7 @@ internal spec fn is_on_the_edge(watts: F64, sheet: Datasheet, outage: Outage, ta
 }
 
 internal spec fn lasts(sheet: Datasheet, outage: Outage, final_watts: F64, target: F64) -> Bool {
-  stated_minutes(sheet, outage, final_watts) >= target
+  stated_minutes(:derated, sheet, outage, final_watts) >= target
 }
 
 internal spec fn next_float(watts: F64) -> F64 {
@@ -341,32 +360,43 @@ internal spec fn next_float(watts: F64) -> F64 {
   if 0.0 < watts < F64.infinity() { F64.from_bits(watts.bits() + 1) } else { watts }
 }
 
-spec fn is_ending(ending: Ending, sheet: Datasheet, outage: Outage) -> Bool {
-  ending.index == ending_index(sheet, outage, 0)
+spec fn is_ending(mode: Mode, ending: Ending, sheet: Datasheet, outage: Outage) -> Bool {
+  ending.index == ending_index(mode, sheet, outage, 0)
     and identical(ending.start_minutes, start_of(outage, ending.index))
-    and identical(ending.share_left, left_before(sheet, outage, ending.index))
+    and identical(ending.share_left, left_before(mode, sheet, outage, ending.index))
 }
 
 // How long README.md says that a plan lasts.
-internal spec fn stated_minutes(sheet: Datasheet, outage: Outage, final_watts: F64) -> F64 {
-  last = ending_index(sheet, outage, 0)
+internal spec fn stated_minutes(
+  mode: Mode,
+  sheet: Datasheet,
+  outage: Outage,
+  final_watts: F64,
+) -> F64 {
+  last = ending_index(mode, sheet, outage, 0)
   watts = if last < outage.stages.size { outage.stages[last].watts } else { final_watts }
-  start_of(outage, last) + left_before(sheet, outage, last) * derated(sheet, outage, watts)
+  start_of(outage, last)
+    + left_before(mode, sheet, outage, last) * steady_minutes(mode, sheet, outage, watts)
 }
 
 // The first stage from an index on in which the string runs out, or else the final stage.
-internal spec fn ending_index(sheet: Datasheet, outage: Outage, from: Int) -> Int {
+internal spec fn ending_index(mode: Mode, sheet: Datasheet, outage: Outage, from: Int) -> Int {
   decreases outage.stages.size - from
 
   claim 0 <= result <= outage.stages.size
 
   if not (0 <= from < outage.stages.size) { return outage.stages.size }
-  if runs_out(sheet, outage, from) { from } else { ending_index(sheet, outage, from + 1) }
+  if runs_out(mode, sheet, outage, from) {
+    from
+  } else {
+    ending_index(mode, sheet, outage, from + 1)
+  }
 }
 
-internal spec fn runs_out(sheet: Datasheet, outage: Outage, i: Int) -> Bool {
+internal spec fn runs_out(mode: Mode, sheet: Datasheet, outage: Outage, i: Int) -> Bool {
   stage = outage.stages.get(i) else return true
-  left_before(sheet, outage, i) * derated(sheet, outage, stage.watts) <= stage.minutes
+  left_before(mode, sheet, outage, i) * steady_minutes(mode, sheet, outage, stage.watts)
+    <= stage.minutes
 }
 
 internal spec fn start_of(outage: Outage, i: Int) -> F64 {
@@ -377,26 +407,27 @@ internal spec fn start_of(outage: Outage, i: Int) -> F64 {
   }
 }
 
-internal spec fn left_before(sheet: Datasheet, outage: Outage, i: Int) -> F64 {
+internal spec fn left_before(mode: Mode, sheet: Datasheet, outage: Outage, i: Int) -> F64 {
   if i > 0 {
-    left_before(sheet, outage, i - 1) - share_of(sheet, outage, i - 1)
+    left_before(mode, sheet, outage, i - 1) - share_of(mode, sheet, outage, i - 1)
   } else {
     1.0
   }
 }
 
-internal spec fn share_of(sheet: Datasheet, outage: Outage, i: Int) -> F64 {
+internal spec fn share_of(mode: Mode, sheet: Datasheet, outage: Outage, i: Int) -> F64 {
   stage = outage.stages.get(i) else return 0.0
-  stage.minutes / derated(sheet, outage, stage.watts)
+  stage.minutes / steady_minutes(mode, sheet, outage, stage.watts)
 }
 
-// The minutes that `runtime` gives a load.
-internal spec fn derated(sheet: Datasheet, outage: Outage, watts: F64) -> F64 {
+// The minutes that `runtime` or `nameplate_runtime` gives a load.
+internal spec fn steady_minutes(mode: Mode, sheet: Datasheet, outage: Outage, watts: F64) -> F64 {
   opaque
 
   claim 0.0 <= result < F64.infinity()
 
   Outage { celsius, age_months, .. } = outage
   if not is_answerable(sheet, Conditions { watts, celsius, age_months }) { return 0.0 }
-  datasheet.minutes_at(sheet, watts) * derating.combined_share(celsius, age_months, 0.8)
+  life_share = if mode == :derated { 0.8 } else { 1.0 }
+  datasheet.minutes_at(sheet, watts) * derating.combined_share(celsius, age_months, life_share)
 }

@@ -8,7 +8,8 @@ pub proof fn no_stages_last_the_runtime(sheet: Datasheet, outage: Outage, watts:
 
   claim plan_runtime(sheet, outage, watts).minutes == runtime(sheet, at(outage, watts)).minutes
 
-  prove 0.0 + 1.0 * derated(sheet, outage, watts) == derated(sheet, outage, watts)
+  prove 0.0 + 1.0 * steady_minutes(:derated, sheet, outage, watts)
+    == steady_minutes(:derated, sheet, outage, watts)
 }
 
 // More load in any stage, a room further from 25 °C and older cells never make a plan last longer,
@@ -26,7 +27,7 @@ pub proof fn harsher_plan_never_lasts_longer(
   claim plan_runtime(sheet, harsh, harsh_watts).minutes
     <= plan_runtime(sheet, mild, mild_watts).minutes
 
-  plan_falls_from(sheet, mild, harsh, mild_watts, harsh_watts, 0)
+  plan_falls_from(:derated, sheet, mild, harsh, mild_watts, harsh_watts, 0)
 }
 
 // A plan lasts no less than its first load would alone, and no longer than its final load would.
@@ -42,11 +43,11 @@ pub proof fn plan_lies_between_its_loads(sheet: Datasheet, outage: Outage, final
   claim plan_runtime(sheet, outage, final_watts).minutes
     <= runtime(sheet, at(outage, final_watts)).minutes * (1.0 + rounding)
 
-  derated_is_the_runtime(sheet, outage, first_watts)
-  derated_is_the_runtime(sheet, outage, final_watts)
-  starts_between(derated(sheet, outage, first_watts))
-  starts_between(derated(sheet, outage, final_watts))
-  stays_between_from(sheet, outage, final_watts, 0)
+  steady_is_the_runtime(sheet, outage, first_watts)
+  steady_is_the_runtime(sheet, outage, final_watts)
+  starts_between(steady_minutes(:derated, sheet, outage, first_watts))
+  starts_between(steady_minutes(:derated, sheet, outage, final_watts))
+  stays_between_from(:derated, sheet, outage, final_watts, 0)
 }
 
 pub proof fn kept_load_lasts(sheet: Datasheet, outage: Outage, target: F64) {
@@ -106,24 +107,39 @@ spec fn at(outage: Outage, watts: F64) -> Conditions {
   Conditions { watts, celsius: outage.celsius, age_months: outage.age_months }
 }
 
+spec fn life_share_in(mode: Mode) -> F64 {
+  if mode == :derated { 0.8 } else { 1.0 }
+}
+
 spec fn load_in(outage: Outage, final_watts: F64, i: Int) -> F64 {
   if 0 <= i < outage.stages.size { outage.stages[i].watts } else { final_watts }
 }
 
 // When the string would be spent, if the stage at an index went on without end.
-spec fn spent_in(sheet: Datasheet, outage: Outage, final_watts: F64, i: Int) -> F64 {
+spec fn spent_in(mode: Mode, sheet: Datasheet, outage: Outage, final_watts: F64, i: Int) -> F64 {
   start_of(outage, i)
-    + left_before(sheet, outage, i) * derated(sheet, outage, load_in(outage, final_watts, i))
+    + left_before(mode, sheet, outage, i) * steady_minutes(
+      mode,
+      sheet,
+      outage,
+      load_in(outage, final_watts, i),
+    )
 }
 
 // How long a plan lasts, given that the string reaches the stage at an index.
-spec fn minutes_from(sheet: Datasheet, outage: Outage, final_watts: F64, i: Int) -> F64 {
-  spent_in(sheet, outage, final_watts, ending_index(sheet, outage, i))
+spec fn minutes_from(
+  mode: Mode,
+  sheet: Datasheet,
+  outage: Outage,
+  final_watts: F64,
+  i: Int,
+) -> F64 {
+  spent_in(mode, sheet, outage, final_watts, ending_index(mode, sheet, outage, i))
 }
 
-spec fn is_sound_at(sheet: Datasheet, outage: Outage, i: Int) -> Bool {
+spec fn is_sound_at(mode: Mode, sheet: Datasheet, outage: Outage, i: Int) -> Bool {
   0 <= i <= outage.stages.size
-    and 0.0 <= left_before(sheet, outage, i) <= 1.0
+    and 0.0 <= left_before(mode, sheet, outage, i) <= 1.0
     and start_of(outage, i) >= 0.0
 }
 
@@ -139,10 +155,11 @@ proof fn lighter_load_lasts(
   claim is_allowed_load(sheet, outage.stages, lighter)
   claim if lasts(sheet, outage, watts, target) { lasts(sheet, outage, lighter, target) }
 
-  plan_falls_from(sheet, outage, outage, lighter, watts, 0)
+  plan_falls_from(:derated, sheet, outage, outage, lighter, watts, 0)
 }
 
 proof fn plan_falls_from(
+  mode: Mode,
   sheet: Datasheet,
   mild: Outage,
   harsh: Outage,
@@ -152,27 +169,29 @@ proof fn plan_falls_from(
 ) {
   require is_real_plan(sheet, mild, mild_watts), is_real_plan(sheet, harsh, harsh_watts)
   require is_harsher_outage(harsh, mild), harsh_watts >= mild_watts
-  require is_sound_at(sheet, mild, i), is_sound_at(sheet, harsh, i)
+  require is_sound_at(mode, sheet, mild, i), is_sound_at(mode, sheet, harsh, i)
   require start_of(harsh, i) == start_of(mild, i)
-  require left_before(sheet, harsh, i) <= left_before(sheet, mild, i)
+  require left_before(mode, sheet, harsh, i) <= left_before(mode, sheet, mild, i)
   decreases mild.stages.size - i
 
-  claim minutes_from(sheet, harsh, harsh_watts, i) <= minutes_from(sheet, mild, mild_watts, i)
+  claim minutes_from(mode, sheet, harsh, harsh_watts, i)
+    <= minutes_from(mode, sheet, mild, mild_watts, i)
 
   (mild_load, harsh_load) = (load_in(mild, mild_watts, i), load_in(harsh, harsh_watts, i))
-  (mild_full, harsh_full) = (derated(sheet, mild, mild_load), derated(sheet, harsh, harsh_load))
-  (mild_left, harsh_left) = (left_before(sheet, mild, i), left_before(sheet, harsh, i))
-  derated_falls(sheet, mild, harsh, mild_load, harsh_load)
+  (mild_full, harsh_full) =
+    (steady_minutes(mode, sheet, mild, mild_load), steady_minutes(mode, sheet, harsh, harsh_load))
+  (mild_left, harsh_left) = (left_before(mode, sheet, mild, i), left_before(mode, sheet, harsh, i))
+  steady_falls(mode, sheet, mild, harsh, mild_load, harsh_load)
   product_falls(mild_full, mild_left, harsh_full, harsh_left)
 
-  if runs_out(sheet, mild, i) {
-    prove ending_index(sheet, harsh, i) == i and ending_index(sheet, mild, i) == i
+  if runs_out(mode, sheet, mild, i) {
+    prove ending_index(mode, sheet, harsh, i) == i and ending_index(mode, sheet, mild, i) == i
     sum_falls(start_of(mild, i), mild_left * mild_full, start_of(harsh, i), harsh_left * harsh_full)
-  } else if runs_out(sheet, harsh, i) {
+  } else if runs_out(mode, sheet, harsh, i) {
     // The harsh plan ends within this stage, and the mild one gets to the next.
-    prove ending_index(sheet, harsh, i) == i
-    stage_is_carried(sheet, mild, mild_watts, i)
-    lasts_past_start(sheet, mild, mild_watts, i + 1)
+    prove ending_index(mode, sheet, harsh, i) == i
+    stage_is_carried(mode, sheet, mild, mild_watts, i)
+    lasts_past_start(mode, sheet, mild, mild_watts, i + 1)
     sum_falls(
       start_of(mild, i),
       mild.stages[i].minutes,
@@ -180,8 +199,8 @@ proof fn plan_falls_from(
       harsh_left * harsh_full,
     )
   } else {
-    stage_is_carried(sheet, mild, mild_watts, i)
-    stage_is_carried(sheet, harsh, harsh_watts, i)
+    stage_is_carried(mode, sheet, mild, mild_watts, i)
+    stage_is_carried(mode, sheet, harsh, harsh_watts, i)
     left_falls(
       mild_left,
       harsh_left,
@@ -196,66 +215,86 @@ proof fn plan_falls_from(
       start_of(harsh, i),
       harsh.stages[i].minutes,
     )
-    plan_falls_from(sheet, mild, harsh, mild_watts, harsh_watts, i + 1)
+    plan_falls_from(mode, sheet, mild, harsh, mild_watts, harsh_watts, i + 1)
   }
 }
 
-proof fn lasts_past_start(sheet: Datasheet, outage: Outage, final_watts: F64, i: Int) {
-  require is_real_plan(sheet, outage, final_watts), is_sound_at(sheet, outage, i)
+proof fn lasts_past_start(mode: Mode, sheet: Datasheet, outage: Outage, final_watts: F64, i: Int) {
+  require is_real_plan(sheet, outage, final_watts), is_sound_at(mode, sheet, outage, i)
   decreases outage.stages.size - i
 
-  claim minutes_from(sheet, outage, final_watts, i) >= start_of(outage, i)
+  claim minutes_from(mode, sheet, outage, final_watts, i) >= start_of(outage, i)
 
-  if runs_out(sheet, outage, i) {
-    prove ending_index(sheet, outage, i) == i
-    full = derated(sheet, outage, load_in(outage, final_watts, i))
-    share_never_adds(full, left_before(sheet, outage, i))
-    prove left_before(sheet, outage, i) * full >= 0.0
-    sum_falls(start_of(outage, i), left_before(sheet, outage, i) * full, start_of(outage, i), 0.0)
+  if runs_out(mode, sheet, outage, i) {
+    prove ending_index(mode, sheet, outage, i) == i
+    full = steady_minutes(mode, sheet, outage, load_in(outage, final_watts, i))
+    share_never_adds(full, left_before(mode, sheet, outage, i))
+    prove left_before(mode, sheet, outage, i) * full >= 0.0
+    sum_falls(
+      start_of(outage, i),
+      left_before(mode, sheet, outage, i) * full,
+      start_of(outage, i),
+      0.0,
+    )
   } else {
-    stage_is_carried(sheet, outage, final_watts, i)
-    lasts_past_start(sheet, outage, final_watts, i + 1)
+    stage_is_carried(mode, sheet, outage, final_watts, i)
+    lasts_past_start(mode, sheet, outage, final_watts, i + 1)
   }
 }
 
 // Whether the string would still be within the bounds, if the rest of it went to the first load or
 // to the final one.
-spec fn is_between_at(sheet: Datasheet, outage: Outage, final_watts: F64, i: Int) -> Bool {
-  first = derated(sheet, outage, load_in(outage, final_watts, 0))
-  last = derated(sheet, outage, final_watts)
-  (start, left) = (start_of(outage, i), left_before(sheet, outage, i))
+spec fn is_between_at(
+  mode: Mode,
+  sheet: Datasheet,
+  outage: Outage,
+  final_watts: F64,
+  i: Int,
+) -> Bool {
+  first = steady_minutes(mode, sheet, outage, load_in(outage, final_watts, 0))
+  last = steady_minutes(mode, sheet, outage, final_watts)
+  (start, left) = (start_of(outage, i), left_before(mode, sheet, outage, i))
   start + left * first >= first * (1.0 - slack(i))
     and start + left * last <= last * (1.0 + slack(i))
     and (i == 0 or first >= 1e-20)
 }
 
-proof fn stays_between_from(sheet: Datasheet, outage: Outage, final_watts: F64, i: Int) {
+proof fn stays_between_from(
+  mode: Mode,
+  sheet: Datasheet,
+  outage: Outage,
+  final_watts: F64,
+  i: Int,
+) {
   require is_real_plan(sheet, outage, final_watts), has_bounded_rounding(sheet, outage)
-  require is_sound_at(sheet, outage, i), is_between_at(sheet, outage, final_watts, i)
+  require is_sound_at(mode, sheet, outage, i), is_between_at(mode, sheet, outage, final_watts, i)
   decreases outage.stages.size - i
 
-  spec first = derated(sheet, outage, load_in(outage, final_watts, 0))
-  spec last = derated(sheet, outage, final_watts)
+  spec first = steady_minutes(mode, sheet, outage, load_in(outage, final_watts, 0))
+  spec last = steady_minutes(mode, sheet, outage, final_watts)
 
-  claim minutes_from(sheet, outage, final_watts, i) >= first * (1.0 - slack(outage.stages.size))
-  claim minutes_from(sheet, outage, final_watts, i) <= last * (1.0 + slack(outage.stages.size))
+  claim minutes_from(mode, sheet, outage, final_watts, i)
+    >= first * (1.0 - slack(outage.stages.size))
+  claim minutes_from(mode, sheet, outage, final_watts, i)
+    <= last * (1.0 + slack(outage.stages.size))
 
-  (start, left) = (start_of(outage, i), left_before(sheet, outage, i))
-  full = derated(sheet, outage, load_in(outage, final_watts, i))
-  later_stage_lasts_longer(sheet, outage, final_watts, 0, i)
-  later_stage_lasts_longer(sheet, outage, final_watts, i, outage.stages.size)
-  derated_is_bounded(sheet, outage, final_watts)
-  if runs_out(sheet, outage, i) {
-    prove ending_index(sheet, outage, i) == i
+  (start, left) = (start_of(outage, i), left_before(mode, sheet, outage, i))
+  full = steady_minutes(mode, sheet, outage, load_in(outage, final_watts, i))
+  later_stage_lasts_longer(mode, sheet, outage, final_watts, 0, i)
+  later_stage_lasts_longer(mode, sheet, outage, final_watts, i, outage.stages.size)
+  steady_is_bounded(mode, sheet, outage, final_watts)
+  if runs_out(mode, sheet, outage, i) {
+    prove ending_index(mode, sheet, outage, i) == i
     ends_between(start, left, first, full, last, i, outage.stages.size)
   } else {
-    stage_is_carried(sheet, outage, final_watts, i)
+    stage_is_carried(mode, sheet, outage, final_watts, i)
     step_stays_between(start, left, first, full, last, outage.stages[i].minutes, i)
-    stays_between_from(sheet, outage, final_watts, i + 1)
+    stays_between_from(mode, sheet, outage, final_watts, i + 1)
   }
 }
 
 proof fn later_stage_lasts_longer(
+  mode: Mode,
   sheet: Datasheet,
   outage: Outage,
   final_watts: F64,
@@ -265,18 +304,19 @@ proof fn later_stage_lasts_longer(
   require is_real_plan(sheet, outage, final_watts), 0 <= i <= j <= outage.stages.size
   decreases j - i
 
-  claim derated(sheet, outage, load_in(outage, final_watts, i))
-    <= derated(sheet, outage, load_in(outage, final_watts, j))
+  claim steady_minutes(mode, sheet, outage, load_in(outage, final_watts, i))
+    <= steady_minutes(mode, sheet, outage, load_in(outage, final_watts, j))
 
   if i < j {
-    derated_falls(
+    steady_falls(
+      mode,
       sheet,
       outage,
       outage,
       load_in(outage, final_watts, i + 1),
       load_in(outage, final_watts, i),
     )
-    later_stage_lasts_longer(sheet, outage, final_watts, i + 1, j)
+    later_stage_lasts_longer(mode, sheet, outage, final_watts, i + 1, j)
   }
 }
 
@@ -328,45 +368,58 @@ proof fn step_stays_between(
 }
 
 // What's known after a stage that the string outlasts.
-proof fn stage_is_carried(sheet: Datasheet, outage: Outage, final_watts: F64, i: Int) {
-  require is_real_plan(sheet, outage, final_watts), is_sound_at(sheet, outage, i)
-  require not runs_out(sheet, outage, i), i < outage.stages.size
+proof fn stage_is_carried(mode: Mode, sheet: Datasheet, outage: Outage, final_watts: F64, i: Int) {
+  require is_real_plan(sheet, outage, final_watts), is_sound_at(mode, sheet, outage, i)
+  require not runs_out(mode, sheet, outage, i), i < outage.stages.size
 
   spec length = outage.stages[i].minutes
-  spec full = derated(sheet, outage, outage.stages[i].watts)
+  spec full = steady_minutes(mode, sheet, outage, outage.stages[i].watts)
 
-  claim is_sound_at(sheet, outage, i + 1) and 0.0 < length < full <= 1e50
-  claim identical(left_before(sheet, outage, i + 1), left_before(sheet, outage, i) - length / full)
+  claim is_sound_at(mode, sheet, outage, i + 1) and 0.0 < length < full <= 1e50
+  claim identical(
+    left_before(mode, sheet, outage, i + 1),
+    left_before(mode, sheet, outage, i) - length / full,
+  )
   claim identical(start_of(outage, i + 1), start_of(outage, i) + length)
   claim start_of(outage, i + 1) >= start_of(outage, i)
-  claim ending_index(sheet, outage, i + 1) == ending_index(sheet, outage, i)
+  claim ending_index(mode, sheet, outage, i + 1) == ending_index(mode, sheet, outage, i)
 
-  derated_is_bounded(sheet, outage, outage.stages[i].watts)
-  share_never_adds(full, left_before(sheet, outage, i))
-  share_fits(left_before(sheet, outage, i), full, length)
+  steady_is_bounded(mode, sheet, outage, outage.stages[i].watts)
+  share_never_adds(full, left_before(mode, sheet, outage, i))
+  share_fits(left_before(mode, sheet, outage, i), full, length)
 }
 
-proof fn derated_is_the_runtime(sheet: Datasheet, outage: Outage, watts: F64) {
+proof fn steady_is_the_runtime(sheet: Datasheet, outage: Outage, watts: F64) {
   require is_answerable(sheet, at(outage, watts))
 
-  claim identical(runtime(sheet, at(outage, watts)).minutes, derated(sheet, outage, watts))
+  claim identical(
+    runtime(sheet, at(outage, watts)).minutes,
+    steady_minutes(:derated, sheet, outage, watts),
+  )
 }
 
-proof fn derated_falls(sheet: Datasheet, mild: Outage, harsh: Outage, lighter: F64, heavier: F64) {
+proof fn steady_falls(
+  mode: Mode,
+  sheet: Datasheet,
+  mild: Outage,
+  harsh: Outage,
+  lighter: F64,
+  heavier: F64,
+) {
   require is_answerable(sheet, at(mild, lighter)), is_answerable(sheet, at(harsh, heavier))
   require is_harsher(at(harsh, heavier), at(mild, lighter))
 
-  claim derated(sheet, harsh, heavier) <= derated(sheet, mild, lighter)
+  claim steady_minutes(mode, sheet, harsh, heavier) <= steady_minutes(mode, sheet, mild, lighter)
 
-  scaled_minutes_fall(sheet, at(mild, lighter), at(harsh, heavier), 0.8)
+  scaled_minutes_fall(sheet, at(mild, lighter), at(harsh, heavier), life_share_in(mode))
 }
 
-proof fn derated_is_bounded(sheet: Datasheet, outage: Outage, watts: F64) {
+proof fn steady_is_bounded(mode: Mode, sheet: Datasheet, outage: Outage, watts: F64) {
   require is_answerable(sheet, at(outage, watts))
 
-  claim derated(sheet, outage, watts) <= sheet.rows[0].minutes
+  claim steady_minutes(mode, sheet, outage, watts) <= sheet.rows[0].minutes
 
-  share_never_adds(minutes_at(sheet, watts), share(at(outage, watts), 0.8))
+  share_never_adds(minutes_at(sheet, watts), share(at(outage, watts), life_share_in(mode)))
 }
 
 // However it rounds, a stage that the string outlasts uses no more than is left.

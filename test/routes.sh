@@ -37,6 +37,11 @@ expect_refusal minutes_at plan.stet \
   datasheet.minutes_at(sheet, sheet.heaviest_watts())
 }'
 
+expect_refusal full_minutes plan.stet \
+  'pub fn Outage.rated(self, sheet: Datasheet) -> PlanRuntime {
+  plan_answer(:nameplate, sheet, self, find_ending(:nameplate, sheet, self), sheet.lightest_watts())
+}'
+
 expect_method_refusal() {
   expect_refusal "$1" model/datasheet.stet "pub fn Datasheet.rated(self) -> F64? { $2 }"
 }
