@@ -14,10 +14,10 @@ pub type Datasheet = datasheet.Datasheet
 pub type TableError = datasheet.TableError
 pub type RowFault = datasheet.RowFault
 
-// A ban names only `nameplate_runtime`, so nothing else that's public may reach an underated
-// figure.
+// A ban names only `nameplate_runtime`, so nothing that's public may give an underated figure to a
+// caller who hasn't named it.
 claim never uses runtime_in except [runtime, nameplate_runtime, full_minutes]
-claim never uses full_minutes except [plan_runtime, load_to_keep]
+claim never uses full_minutes except [plan_runtime, plan_runtime_like, load_to_keep]
 claim never uses datasheet.minutes_at except [runtime_in]
 claim never uses datasheet.gain_at except [runtime_in]
 claim never uses datasheet.interpolate except [runtime_in]

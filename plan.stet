@@ -57,13 +57,40 @@ pub fn plan_runtime(sheet: Datasheet, outage: Outage, final_watts: F64) -> PlanR
   claim if fails PlanError(reason) { is_first_plan_fault(reason, sheet, outage, final_watts) }
   claim if succeeds { is_plan_answer(:derated, result, sheet, outage, final_watts) }
 
-  check_timed_stages(sheet, outage.stages)
-  if stage_fault(sheet, final_watts, none, outage.stages.last()) is some(fault) {
-    fail :bad_stage(outage.stages.size + 1, fault)
+  check_plan(sheet, outage, final_watts)
+  plan_answer(:derated, sheet, outage, find_ending(:derated, sheet, outage), final_watts)
+}
+
+// Like `plan_runtime`, but in the mode that `steady` answers in. Pass `nameplate_runtime` to
+// compare a plan with a datasheet. `steady` is asked once, about the final load, and only its mode
+// is used.
+//
+// The caller has to name `nameplate_runtime`, so that a site's ban on it covers plans too. A second
+// restricted function would get past that ban, and if this package named `nameplate_runtime`
+// itself, the ban would stop even the programs that only ask for derated figures.
+pub fn plan_runtime_like(
+  steady: pure fn(Datasheet, Conditions) -> Runtime fails ConditionsError,
+  sheet: Datasheet,
+  outage: Outage,
+  final_watts: F64,
+) -> PlanRuntime fails PlanError {
+  check_plan(sheet, outage, final_watts)
+
+  // Only a function of the caller's own can refuse a load that has passed those checks.
+  Runtime { mode, .. } = steady(sheet, outage.at(final_watts)) catch reason {
+    fail as_plan_error(reason, outage.stages.size + 1)
   }
 
-  check_temperature_and_age(outage)
-  plan_answer(:derated, sheet, outage, find_ending(:derated, sheet, outage), final_watts)
+  plan_answer(mode, sheet, outage, find_ending(mode, sheet, outage), final_watts)
+}
+
+fn as_plan_error(reason: ConditionsError, stage_number: Int) -> PlanError {
+  match reason {
+    :load_outside_table(lightest, heaviest) =>
+      :bad_stage(stage_number, :load_outside_table(lightest, heaviest))
+    :invalid_temperature => :invalid_temperature
+    :invalid_age => :invalid_age
+  }
 }
 
 // Finds the heaviest final load with which a plan lasts a target, from the start of the outage. The
@@ -92,6 +119,15 @@ pub fn load_to_keep(sheet: Datasheet, outage: Outage, target_minutes: F64) -> Lo
     some(watts) => :keep(watts, plan_answer(:derated, sheet, outage, ending, watts))
     none => :falls_short(plan_answer(:derated, sheet, outage, ending, sheet.lightest_watts()))
   }
+}
+
+fn check_plan(sheet: Datasheet, outage: Outage, final_watts: F64) fails PlanError {
+  check_timed_stages(sheet, outage.stages)
+  if stage_fault(sheet, final_watts, none, outage.stages.last()) is some(fault) {
+    fail :bad_stage(outage.stages.size + 1, fault)
+  }
+
+  check_temperature_and_age(outage)
 }
 
 fn check_timed_stages(sheet: Datasheet, stages: [Stage]) fails PlanError {

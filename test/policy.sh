@@ -81,7 +81,7 @@ done
 write_program 'answer = autonomy.Runtime { mode: :derated, minutes: 60.0, minutes_per_watt_shed: none }'
 expect_refusal private-field
 
-# Plans are derated, so a ban leaves both questions open.
+# Plans are derated by default, so a ban leaves both questions open.
 outage='autonomy.Outage { stages: [], celsius: 25, age_months: 0 }'
 plan="autonomy.plan_runtime(sheet, $outage, conditions.watts)"
 advice="autonomy.load_to_keep(sheet, $outage, $plan.minutes)"
@@ -90,6 +90,26 @@ for policy in facilities/autonomy.nameplate_runtime 'other opt-outs'; do
   write_program ":keep(_, answer) = $advice else return"
   expect_output '48 derated'
 done
+
+# A plan in nameplate mode needs no grant, and the same bans stop it.
+like() { write_program "answer = autonomy.plan_runtime_like($1, sheet, $outage, conditions.watts)"; }
+
+cp no-policy package.stet
+like autonomy.nameplate_runtime
+expect_output '60 nameplate'
+for policy in facilities/autonomy.nameplate_runtime 'other opt-outs'; do
+  ban "$policy"
+  like autonomy.runtime
+  expect_output '48 derated'
+  like autonomy.nameplate_runtime
+  expect_refusal 'over-limits: .*nameplate_runtime'
+done
+
+# Nor can a program ask for that mode by its name, or with an answer that it made up.
+write_program "answer = autonomy.full_minutes(:nameplate, sheet, $outage, conditions.watts)"
+expect_refusal not-public
+like '(_, _) => autonomy.Runtime { mode: :nameplate, minutes: 60.0, minutes_per_watt_shed: none }'
+expect_refusal private-field
 
 # A plan's answer can't be made or changed either.
 for change in 'mode = :nameplate' 'minutes = 60.0' 'runs_out_in_stage = 2' 'shares[0] = 0.5'; do
