@@ -65,10 +65,16 @@ test "runtimes and gains match the plain version" (steps: List<(u8, u8)>, drift:
 
 // Returns how long a plan lasts, and each stage's share. The last stage is the final load's, and
 // has no end.
-fn plain_plan(rows: [Row], stages: [Stage], celsius: F64, age_months: F64) -> (F64, List<F64>) {
+fn plain_plan(
+  rows: [Row],
+  stages: [Stage],
+  celsius: F64,
+  age_months: F64,
+  life_share: F64,
+) -> (F64, List<F64>) {
   var minutes = 0.0, shares = List<F64>(), is_spent = false
   for stage in stages {
-    full = plain_answer(rows, Conditions { watts: stage.watts, celsius, age_months }).0 * 0.8
+    full = plain_answer(rows, Conditions { watts: stage.watts, celsius, age_months }).0 * life_share
     left = 1.0 - shares.sum()
     if is_spent {
       shares.push(0.0)
@@ -99,15 +105,19 @@ test "plans match the plain version" (
   }
 
   outage = Outage { stages, celsius: 25.0 + F64(drift) / 1.5, age_months: F64(age) * 1.5 }
-  answer = autonomy.plan_runtime(Datasheet.new(rows), outage, watts)
+  sheet = Datasheet.new(rows)
+  derated = autonomy.plan_runtime(sheet, outage, watts)
+  rated = autonomy.plan_runtime_like(autonomy.nameplate_runtime, sheet, outage, watts)
   all_stages = stages + [Stage { watts, minutes: F64.infinity() }]
-  (minutes, shares) = plain_plan(rows, all_stages, outage.celsius, outage.age_months)
-  expect is_near(answer.minutes, minutes) and answer.shares.size == shares.size
-  for i, share in shares { expect is_near(answer.shares[i], share) }
+  for (answer, life_share) in [(derated, 0.8), (rated, 1.0)] {
+    (minutes, shares) = plain_plan(rows, all_stages, outage.celsius, outage.age_months, life_share)
+    expect is_near(answer.minutes, minutes) and answer.shares.size == shares.size
+    for i, share in shares { expect is_near(answer.shares[i], share) }
 
-  // The two versions may round a tie between stages differently, so this goes by the clock.
-  start = all_stages[..answer.runs_out_in_stage - 1].sum(stage => stage.minutes)
-  expect start <= answer.minutes <= start + all_stages[answer.runs_out_in_stage - 1].minutes
+    // The two versions may round a tie between stages differently, so this goes by the clock.
+    start = all_stages[..answer.runs_out_in_stage - 1].sum(stage => stage.minutes)
+    expect start <= answer.minutes <= start + all_stages[answer.runs_out_in_stage - 1].minutes
+  }
 }
 
 test "a table of 100,000 rows is read at every row" {

@@ -1,20 +1,30 @@
 // Tries the rules that every plan has to keep, where rounding is likeliest to break them: on steps
 // of one float, on stages that end just as the string does, and on tables of any size.
 
-import autonomy { Conditions, Datasheet, Outage, Row, Stage }
+import autonomy { Conditions, Datasheet, Mode, Outage, PlanRuntime, Row, Stage }
 
 import ./plans { table_a }
 
 fn up(x: F64) -> F64 { x.nextafter(F64.infinity()) }
 fn down(x: F64) -> F64 { x.nextafter(-F64.infinity()) }
 
-fn lasts(sheet: Datasheet, outage: Outage, final_watts: F64) -> F64 {
-  autonomy.plan_runtime(sheet, outage, final_watts).minutes
+fn plan(mode: Mode, sheet: Datasheet, outage: Outage, final_watts: F64) -> PlanRuntime {
+  match mode {
+    :derated => autonomy.plan_runtime(sheet, outage, final_watts)
+    :nameplate => autonomy.plan_runtime_like(autonomy.nameplate_runtime, sheet, outage, final_watts)
+  }
 }
 
-fn alone(sheet: Datasheet, outage: Outage, watts: F64) -> F64 {
-  Outage { celsius, age_months, .. } = outage
-  autonomy.runtime(sheet, Conditions { watts, celsius, age_months }).minutes
+fn lasts(mode: Mode, sheet: Datasheet, outage: Outage, final_watts: F64) -> F64 {
+  plan(mode, sheet, outage, final_watts).minutes
+}
+
+fn alone(mode: Mode, sheet: Datasheet, outage: Outage, watts: F64) -> F64 {
+  now = Conditions { watts, celsius: outage.celsius, age_months: outage.age_months }
+  match mode {
+    :derated => autonomy.runtime(sheet, now).minutes
+    :nameplate => autonomy.nameplate_runtime(sheet, now).minutes
+  }
 }
 
 // The heaviest load that the stage at an index may have.
@@ -29,7 +39,7 @@ fn expect_heaviest_load(sheet: Datasheet, outage: Outage, target: F64) {
       expect answer.minutes >= target
       heaviest = limit(sheet, outage, outage.stages.size)
       for heavier in [up(watts), up(up(watts)), watts * 1.001, heaviest] {
-        if watts < heavier <= heaviest { expect lasts(sheet, outage, heavier) < target }
+        if watts < heavier <= heaviest { expect lasts(:derated, sheet, outage, heavier) < target }
       }
     }
     :falls_short(answer) => {
@@ -39,28 +49,28 @@ fn expect_heaviest_load(sheet: Datasheet, outage: Outage, target: F64) {
   }
 }
 
-fn identical_answers(a: autonomy.PlanRuntime, b: autonomy.PlanRuntime) -> Bool {
+fn identical_answers(a: PlanRuntime, b: PlanRuntime) -> Bool {
   (a.mode, a.minutes, a.runs_out_in_stage) == (b.mode, b.minutes, b.runs_out_in_stage)
     and a.shares == b.shares
 }
 
-fn expect_harsher_is_shorter(sheet: Datasheet, outage: Outage, final_watts: F64) {
-  minutes = lasts(sheet, outage, final_watts)
+fn expect_harsher_is_shorter(mode: Mode, sheet: Datasheet, outage: Outage, final_watts: F64) {
+  minutes = lasts(mode, sheet, outage, final_watts)
   celsius = if outage.celsius < 25.0 { down(outage.celsius) } else { up(outage.celsius) }
-  expect lasts(sheet, Outage { ..outage, celsius }, final_watts) <= minutes
+  expect lasts(mode, sheet, Outage { ..outage, celsius }, final_watts) <= minutes
   for age_months in [up(outage.age_months), outage.age_months + 1e-13] {
-    expect lasts(sheet, Outage { ..outage, age_months }, final_watts) <= minutes
+    expect lasts(mode, sheet, Outage { ..outage, age_months }, final_watts) <= minutes
   }
 
   if final_watts < limit(sheet, outage, outage.stages.size) {
-    expect lasts(sheet, outage, up(final_watts)) <= minutes
+    expect lasts(mode, sheet, outage, up(final_watts)) <= minutes
   }
 
   for i, stage in outage.stages {
     for watts in [min(up(stage.watts), limit(sheet, outage, i)), limit(sheet, outage, i)] {
       var heavier = copy outage
       heavier.stages[i].watts = watts
-      expect lasts(sheet, heavier, final_watts) <= minutes
+      expect lasts(mode, sheet, heavier, final_watts) <= minutes
     }
   }
 }
@@ -68,29 +78,31 @@ fn expect_harsher_is_shorter(sheet: Datasheet, outage: Outage, final_watts: F64)
 // The fixed part of the tolerance is for minutes that are too few for a float to hold in full.
 fn is_at_most(a: F64, b: F64) -> Bool { a - b <= 1e-14 * b + 1e-322 }
 
-fn expect_rules_kept(sheet: Datasheet, outage: Outage, final_watts: F64) {
-  answer = autonomy.plan_runtime(sheet, outage, final_watts)
+fn expect_rules_kept(mode: Mode, sheet: Datasheet, outage: Outage, final_watts: F64) {
+  answer = plan(mode, sheet, outage, final_watts)
   expect answer.shares.all(share => 0.0 <= share <= 1.0) and answer.shares.sum().is_near(1.0, 1e-14)
 
   first_watts = outage.stages.first()?.watts else final_watts
-  expect is_at_most(alone(sheet, outage, first_watts), answer.minutes)
-  expect is_at_most(answer.minutes, alone(sheet, outage, final_watts))
+  expect is_at_most(alone(mode, sheet, outage, first_watts), answer.minutes)
+  expect is_at_most(answer.minutes, alone(mode, sheet, outage, final_watts))
 
-  expect_harsher_is_shorter(sheet, outage, final_watts)
+  expect lasts(:derated, sheet, outage, final_watts)
+    <= lasts(:nameplate, sheet, outage, final_watts)
+  expect_harsher_is_shorter(mode, sheet, outage, final_watts)
   for target in [answer.minutes / 3.0, down(answer.minutes), answer.minutes, up(answer.minutes)] {
     if target > 0.0 { expect_heaviest_load(sheet, outage, target) }
   }
 }
 
 // Tries a plan, and then those whose final load ends within a float of the string, and is shed.
-fn expect_rules_kept_at_ties(sheet: Datasheet, outage: Outage, watts: F64) {
-  expect_rules_kept(sheet, outage, watts)
+fn expect_rules_kept_at_ties(mode: Mode, sheet: Datasheet, outage: Outage, watts: F64) {
+  expect_rules_kept(mode, sheet, outage, watts)
 
-  share_left = autonomy.plan_runtime(sheet, outage, watts).shares[outage.stages.size]
-  tie = share_left * alone(sheet, outage, watts)
+  share_left = plan(mode, sheet, outage, watts).shares[outage.stages.size]
+  tie = share_left * alone(mode, sheet, outage, watts)
   for minutes in [down(tie), tie, up(tie)].filter(length => length > 0.0) {
     longer = Outage { ..outage, stages: outage.stages + [Stage { watts, minutes }] }
-    expect_rules_kept(sheet, longer, sheet.lightest_watts())
+    expect_rules_kept(mode, sheet, longer, sheet.lightest_watts())
   }
 }
 
@@ -105,7 +117,7 @@ test "plans of real sizes keep the rules" (sheds: Sheds, drift: i8, age: u8) {
   }
 
   outage = Outage { stages, celsius: 25.0 + F64(drift) / 1.5, age_months: F64(age) * 1.3 }
-  expect_rules_kept_at_ties(table_a(), outage, watts)
+  for mode in Mode.all { expect_rules_kept_at_ties(mode, table_a(), outage, watts) }
 }
 
 test "plans of any size keep the rules" {
@@ -124,7 +136,9 @@ test "plans of any size keep the rules" {
         age_months: 7.0,
       }
 
-      expect_rules_kept_at_ties(sheet, outage, light + (heavy - light) / 3.0)
+      for mode in Mode.all {
+        expect_rules_kept_at_ties(mode, sheet, outage, light + (heavy - light) / 3.0)
+      }
     }
   }
 }
