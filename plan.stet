@@ -74,6 +74,18 @@ pub fn plan_runtime_like(
   outage: Outage,
   final_watts: F64,
 ) -> PlanRuntime fails PlanError {
+  spec is_good = is_plannable(sheet, outage) and is_allowed_load(sheet, outage.stages, final_watts)
+
+  claim succeeds == (is_good and steady(sheet, outage.at(final_watts)) returns _)
+  claim if not is_good {
+    fails PlanError(reason) and is_first_plan_fault(reason, sheet, outage, final_watts)
+  }
+
+  claim if succeeds {
+    steady(sheet, outage.at(final_watts)) returns sample
+      and is_plan_answer(sample.mode, result, sheet, outage, final_watts)
+  }
+
   check_plan(sheet, outage, final_watts)
 
   // Only a function of the caller's own can refuse a load that has passed those checks.
@@ -305,7 +317,7 @@ spec fn is_in_table(sheet: Datasheet, watts: F64) -> Bool {
 
 // Whether a refusal gives the first thing that's wrong. The final load comes after the timed
 // stages, and before the temperature.
-spec fn is_first_plan_fault(
+internal spec fn is_first_plan_fault(
   reason: PlanError,
   sheet: Datasheet,
   outage: Outage,
@@ -357,7 +369,7 @@ spec fn quotes_range(fault: StageFault, sheet: Datasheet) -> Bool {
     and heaviest == sheet.rows[sheet.rows.size - 1].watts
 }
 
-spec fn is_plan_answer(
+internal spec fn is_plan_answer(
   mode: Mode,
   answer: PlanRuntime,
   sheet: Datasheet,

@@ -2,6 +2,19 @@
 
 part of proved
 
+// What `plan_runtime_like` does with `nameplate_runtime`, which the rules below are stated of.
+pub fn nameplate_plan(sheet: Datasheet, outage: Outage, final_watts: F64) -> PlanRuntime
+    fails PlanError {
+  claim succeeds
+    == (is_plannable(sheet, outage) and is_allowed_load(sheet, outage.stages, final_watts))
+  claim if fails PlanError(reason) { is_first_plan_fault(reason, sheet, outage, final_watts) }
+  claim if succeeds {
+    is_plan_answer(:nameplate, result, sheet, outage, final_watts)
+  }
+
+  plan_runtime_like(nameplate_runtime, sheet, outage, final_watts)
+}
+
 pub proof fn no_stages_last_the_runtime(sheet: Datasheet, outage: Outage, watts: F64) {
   require is_plannable(sheet, outage), is_allowed_load(sheet, outage.stages, watts)
   require outage.stages.size == 0
@@ -387,6 +400,7 @@ proof fn stage_is_carried(mode: Mode, sheet: Datasheet, outage: Outage, final_wa
   steady_is_bounded(mode, sheet, outage, outage.stages[i].watts)
   share_never_adds(full, left_before(mode, sheet, outage, i))
   share_fits(left_before(mode, sheet, outage, i), full, length)
+  sum_grows(start_of(outage, i), length)
 }
 
 proof fn steady_is_the_runtime(sheet: Datasheet, outage: Outage, watts: F64) {
@@ -446,4 +460,10 @@ proof fn sum_falls(a: F64, b: F64, lower_a: F64, lower_b: F64) {
   claim lower_a + lower_b <= a + b
 
   if a < F64.infinity() and b < F64.infinity() { prove lower_a + lower_b <= a + lower_b }
+}
+
+proof fn sum_grows(a: F64, b: F64) {
+  require 0.0 <= a, 0.0 <= b
+
+  claim a + b >= a
 }
