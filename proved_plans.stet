@@ -20,9 +20,13 @@ pub proof fn no_stages_last_the_runtime(sheet: Datasheet, outage: Outage, watts:
   require outage.stages.size == 0
 
   claim plan_runtime(sheet, outage, watts).minutes == runtime(sheet, at(outage, watts)).minutes
+  claim nameplate_plan(sheet, outage, watts).minutes
+    == nameplate_runtime(sheet, at(outage, watts)).minutes
 
   prove 0.0 + 1.0 * steady_minutes(:derated, sheet, outage, watts)
     == steady_minutes(:derated, sheet, outage, watts)
+  prove 0.0 + 1.0 * steady_minutes(:nameplate, sheet, outage, watts)
+    == steady_minutes(:nameplate, sheet, outage, watts)
 }
 
 // More load in any stage, a room further from 25 °C and older cells never make a plan last longer,
@@ -39,8 +43,20 @@ pub proof fn harsher_plan_never_lasts_longer(
 
   claim plan_runtime(sheet, harsh, harsh_watts).minutes
     <= plan_runtime(sheet, mild, mild_watts).minutes
+  claim nameplate_plan(sheet, harsh, harsh_watts).minutes
+    <= nameplate_plan(sheet, mild, mild_watts).minutes
 
-  plan_falls_from(:derated, sheet, mild, harsh, mild_watts, harsh_watts, 0)
+  plan_falls_from(:derated, :derated, sheet, mild, harsh, mild_watts, harsh_watts, 0)
+  plan_falls_from(:nameplate, :nameplate, sheet, mild, harsh, mild_watts, harsh_watts, 0)
+}
+
+pub proof fn derated_plan_is_never_above_nameplate(sheet: Datasheet, outage: Outage, watts: F64) {
+  require is_real_plan(sheet, outage, watts)
+
+  claim plan_runtime(sheet, outage, watts).minutes <= nameplate_plan(sheet, outage, watts).minutes
+
+  // Derating is one more way for a plan to be harsher.
+  plan_falls_from(:nameplate, :derated, sheet, outage, outage, watts, watts, 0)
 }
 
 // A plan lasts no less than its first load would alone, and no longer than its final load would.
@@ -55,12 +71,19 @@ pub proof fn plan_lies_between_its_loads(sheet: Datasheet, outage: Outage, final
     >= runtime(sheet, at(outage, first_watts)).minutes * (1.0 - rounding)
   claim plan_runtime(sheet, outage, final_watts).minutes
     <= runtime(sheet, at(outage, final_watts)).minutes * (1.0 + rounding)
+  claim nameplate_plan(sheet, outage, final_watts).minutes
+    >= nameplate_runtime(sheet, at(outage, first_watts)).minutes * (1.0 - rounding)
+  claim nameplate_plan(sheet, outage, final_watts).minutes
+    <= nameplate_runtime(sheet, at(outage, final_watts)).minutes * (1.0 + rounding)
 
   steady_is_the_runtime(sheet, outage, first_watts)
   steady_is_the_runtime(sheet, outage, final_watts)
   starts_between(steady_minutes(:derated, sheet, outage, first_watts))
   starts_between(steady_minutes(:derated, sheet, outage, final_watts))
   stays_between_from(:derated, sheet, outage, final_watts, 0)
+  starts_between(steady_minutes(:nameplate, sheet, outage, first_watts))
+  starts_between(steady_minutes(:nameplate, sheet, outage, final_watts))
+  stays_between_from(:nameplate, sheet, outage, final_watts, 0)
 }
 
 pub proof fn kept_load_lasts(sheet: Datasheet, outage: Outage, target: F64) {
@@ -168,11 +191,12 @@ proof fn lighter_load_lasts(
   claim is_allowed_load(sheet, outage.stages, lighter)
   claim if lasts(sheet, outage, watts, target) { lasts(sheet, outage, lighter, target) }
 
-  plan_falls_from(:derated, sheet, outage, outage, lighter, watts, 0)
+  plan_falls_from(:derated, :derated, sheet, outage, outage, lighter, watts, 0)
 }
 
 proof fn plan_falls_from(
-  mode: Mode,
+  mild_mode: Mode,
+  harsh_mode: Mode,
   sheet: Datasheet,
   mild: Outage,
   harsh: Outage,
@@ -182,29 +206,34 @@ proof fn plan_falls_from(
 ) {
   require is_real_plan(sheet, mild, mild_watts), is_real_plan(sheet, harsh, harsh_watts)
   require is_harsher_outage(harsh, mild), harsh_watts >= mild_watts
-  require is_sound_at(mode, sheet, mild, i), is_sound_at(mode, sheet, harsh, i)
+  require harsh_mode == mild_mode or harsh_mode == :derated
+  require is_sound_at(mild_mode, sheet, mild, i), is_sound_at(harsh_mode, sheet, harsh, i)
   require start_of(harsh, i) == start_of(mild, i)
-  require left_before(mode, sheet, harsh, i) <= left_before(mode, sheet, mild, i)
+  require left_before(harsh_mode, sheet, harsh, i) <= left_before(mild_mode, sheet, mild, i)
   decreases mild.stages.size - i
 
-  claim minutes_from(mode, sheet, harsh, harsh_watts, i)
-    <= minutes_from(mode, sheet, mild, mild_watts, i)
+  claim minutes_from(harsh_mode, sheet, harsh, harsh_watts, i)
+    <= minutes_from(mild_mode, sheet, mild, mild_watts, i)
 
   (mild_load, harsh_load) = (load_in(mild, mild_watts, i), load_in(harsh, harsh_watts, i))
-  (mild_full, harsh_full) =
-    (steady_minutes(mode, sheet, mild, mild_load), steady_minutes(mode, sheet, harsh, harsh_load))
-  (mild_left, harsh_left) = (left_before(mode, sheet, mild, i), left_before(mode, sheet, harsh, i))
-  steady_falls(mode, sheet, mild, harsh, mild_load, harsh_load)
+  (mild_full, harsh_full) = (
+    steady_minutes(mild_mode, sheet, mild, mild_load),
+    steady_minutes(harsh_mode, sheet, harsh, harsh_load),
+  )
+  (mild_left, harsh_left) =
+    (left_before(mild_mode, sheet, mild, i), left_before(harsh_mode, sheet, harsh, i))
+  steady_falls(mild_mode, harsh_mode, sheet, mild, harsh, mild_load, harsh_load)
   product_falls(mild_full, mild_left, harsh_full, harsh_left)
 
-  if runs_out(mode, sheet, mild, i) {
-    prove ending_index(mode, sheet, harsh, i) == i and ending_index(mode, sheet, mild, i) == i
+  if runs_out(mild_mode, sheet, mild, i) {
+    prove ending_index(harsh_mode, sheet, harsh, i) == i
+      and ending_index(mild_mode, sheet, mild, i) == i
     sum_falls(start_of(mild, i), mild_left * mild_full, start_of(harsh, i), harsh_left * harsh_full)
-  } else if runs_out(mode, sheet, harsh, i) {
+  } else if runs_out(harsh_mode, sheet, harsh, i) {
     // The harsh plan ends within this stage, and the mild one gets to the next.
-    prove ending_index(mode, sheet, harsh, i) == i
-    stage_is_carried(mode, sheet, mild, mild_watts, i)
-    lasts_past_start(mode, sheet, mild, mild_watts, i + 1)
+    prove ending_index(harsh_mode, sheet, harsh, i) == i
+    stage_is_carried(mild_mode, sheet, mild, mild_watts, i)
+    lasts_past_start(mild_mode, sheet, mild, mild_watts, i + 1)
     sum_falls(
       start_of(mild, i),
       mild.stages[i].minutes,
@@ -212,8 +241,8 @@ proof fn plan_falls_from(
       harsh_left * harsh_full,
     )
   } else {
-    stage_is_carried(mode, sheet, mild, mild_watts, i)
-    stage_is_carried(mode, sheet, harsh, harsh_watts, i)
+    stage_is_carried(mild_mode, sheet, mild, mild_watts, i)
+    stage_is_carried(harsh_mode, sheet, harsh, harsh_watts, i)
     left_falls(
       mild_left,
       harsh_left,
@@ -228,7 +257,7 @@ proof fn plan_falls_from(
       start_of(harsh, i),
       harsh.stages[i].minutes,
     )
-    plan_falls_from(mode, sheet, mild, harsh, mild_watts, harsh_watts, i + 1)
+    plan_falls_from(mild_mode, harsh_mode, sheet, mild, harsh, mild_watts, harsh_watts, i + 1)
   }
 }
 
@@ -323,6 +352,7 @@ proof fn later_stage_lasts_longer(
   if i < j {
     steady_falls(
       mode,
+      mode,
       sheet,
       outage,
       outage,
@@ -410,10 +440,15 @@ proof fn steady_is_the_runtime(sheet: Datasheet, outage: Outage, watts: F64) {
     runtime(sheet, at(outage, watts)).minutes,
     steady_minutes(:derated, sheet, outage, watts),
   )
+  claim identical(
+    nameplate_runtime(sheet, at(outage, watts)).minutes,
+    steady_minutes(:nameplate, sheet, outage, watts),
+  )
 }
 
 proof fn steady_falls(
-  mode: Mode,
+  mild_mode: Mode,
+  harsh_mode: Mode,
   sheet: Datasheet,
   mild: Outage,
   harsh: Outage,
@@ -422,10 +457,18 @@ proof fn steady_falls(
 ) {
   require is_answerable(sheet, at(mild, lighter)), is_answerable(sheet, at(harsh, heavier))
   require is_harsher(at(harsh, heavier), at(mild, lighter))
+  require harsh_mode == mild_mode or harsh_mode == :derated
 
-  claim steady_minutes(mode, sheet, harsh, heavier) <= steady_minutes(mode, sheet, mild, lighter)
+  claim steady_minutes(harsh_mode, sheet, harsh, heavier)
+    <= steady_minutes(mild_mode, sheet, mild, lighter)
 
-  scaled_minutes_fall(sheet, at(mild, lighter), at(harsh, heavier), life_share_in(mode))
+  scaled_minutes_fall(sheet, at(mild, lighter), at(harsh, heavier), life_share_in(mild_mode))
+  if harsh_mode != mild_mode {
+    derated_is_never_above_nameplate(sheet, at(harsh, heavier))
+    steady_is_the_runtime(sheet, harsh, heavier)
+    prove steady_minutes(:derated, sheet, harsh, heavier)
+      <= steady_minutes(:nameplate, sheet, harsh, heavier)
+  }
 }
 
 proof fn steady_is_bounded(mode: Mode, sheet: Datasheet, outage: Outage, watts: F64) {
