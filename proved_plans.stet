@@ -251,12 +251,6 @@ proof fn plan_falls_from(
       mild.stages[i].minutes,
       harsh.stages[i].minutes,
     )
-    sum_falls(
-      start_of(mild, i),
-      mild.stages[i].minutes,
-      start_of(harsh, i),
-      harsh.stages[i].minutes,
-    )
     plan_falls_from(mild_mode, harsh_mode, sheet, mild, harsh, mild_watts, harsh_watts, i + 1)
   }
 }
@@ -268,16 +262,9 @@ proof fn lasts_past_start(mode: Mode, sheet: Datasheet, outage: Outage, final_wa
   claim minutes_from(mode, sheet, outage, final_watts, i) >= start_of(outage, i)
 
   if runs_out(mode, sheet, outage, i) {
-    prove ending_index(mode, sheet, outage, i) == i
     full = steady_minutes(mode, sheet, outage, load_in(outage, final_watts, i))
     share_never_adds(full, left_before(mode, sheet, outage, i))
     prove left_before(mode, sheet, outage, i) * full >= 0.0
-    sum_falls(
-      start_of(outage, i),
-      left_before(mode, sheet, outage, i) * full,
-      start_of(outage, i),
-      0.0,
-    )
   } else {
     stage_is_carried(mode, sheet, outage, final_watts, i)
     lasts_past_start(mode, sheet, outage, final_watts, i + 1)
@@ -427,7 +414,6 @@ proof fn stage_is_carried(mode: Mode, sheet: Datasheet, outage: Outage, final_wa
   claim start_of(outage, i + 1) >= start_of(outage, i)
   claim ending_index(mode, sheet, outage, i + 1) == ending_index(mode, sheet, outage, i)
 
-  steady_is_bounded(mode, sheet, outage, outage.stages[i].watts)
   share_never_adds(full, left_before(mode, sheet, outage, i))
   share_fits(left_before(mode, sheet, outage, i), full, length)
   sum_grows(start_of(outage, i), length)
@@ -466,8 +452,6 @@ proof fn steady_falls(
   if harsh_mode != mild_mode {
     derated_is_never_above_nameplate(sheet, at(harsh, heavier))
     steady_is_the_runtime(sheet, harsh, heavier)
-    prove steady_minutes(:derated, sheet, harsh, heavier)
-      <= steady_minutes(:nameplate, sheet, harsh, heavier)
   }
 }
 
