@@ -30,6 +30,7 @@ demo/main.stet is a longer example. To build it here, run `stet build demo/main.
 | `runtime(sheet, conditions)` | Returns `minutes`, `minutes_per_watt_shed` and `mode` | A load outside the table, a temperature below absolute zero, a negative age, a NaN or an infinity |
 | `nameplate_runtime(sheet, conditions)` | The same, without the end-of-life derating | The same |
 | `plan_runtime(sheet, outage, final_watts)` | Returns a plan's `minutes`, `runs_out_in_stage`, `shares` and `mode` | The first bad stage, as `:bad_stage(number, fault)`, and a temperature or an age as above |
+| `plan_runtime_like(nameplate_runtime, sheet, outage, final_watts)` | The same, without the end-of-life derating | The same |
 | `load_to_keep(sheet, outage, target_minutes)` | Returns `:keep(watts, answer)` or `:falls_short(answer)` | The same, and a target that isn't a finite number above 0 |
 
 Loads have to strictly increase, and runtimes must never increase. Each load is above 0 and each runtime is 0 or more. Both have to be finite, as does the gain per watt between two rows, which is largest at the lighter one.
@@ -87,18 +88,33 @@ fn main() {
 }
 ```
 
-**How long it lasts.** The string starts full, and a timed stage uses a share of it: its length divided by the derated runtime at its load. The string runs out in the first stage where the share that's left, times that runtime, is no more than the stage's length, or else in the final stage. That stage lasts that long and uses all that's left, and later ones use nothing. Plans are always derated, so they have no nameplate mode, and they have no gain per watt.
+**How long it lasts.** The string starts full, and a timed stage uses a share of it: its length divided by the derated runtime at its load. The string runs out in the first stage where the share that's left, times that runtime, is no more than the stage's length, or else in the final stage. That stage lasts that long and uses all that's left, and later ones use nothing. A plan is derated unless you ask for nameplate mode, as shown below, and it has no gain per watt.
 
 **Adding up shares is an estimate,** which ignores the charge that cells recover under a lighter load. It can also overstate what a part-spent string gives a heavier load, so a plan may only step down.
 
-**What load you can keep.** `:keep` holds the heaviest final load with which the plan lasts at least the target, and that plan's answer. The load is inside the table, and no heavier than the last timed stage's. It has nothing to spare, so round it down and never up. If the string runs out in a timed stage but after the target, you get the last timed stage's load, and `runs_out_in_stage` shows that it's never reached. If even the table's lightest load falls short, you get `:falls_short`, with no load, and the plan's answer at that lightest load.
+**What load you can keep.** `:keep` holds the heaviest final load with which the plan lasts at least the target, and that plan's answer. It's for sizing, so it's always derated. The load is inside the table, and no heavier than the last timed stage's. It has nothing to spare, so round it down and never up. If the string runs out in a timed stage but after the target, you get the last timed stage's load, and `runs_out_in_stage` shows that it's never reached. If even the table's lightest load falls short, you get `:falls_short`, with no load, and the plan's answer at that lightest load.
 
 Nothing is rounded before it's compared. So a stage or a target that ends just as the string does on paper may fall on either side.
 
 **Refusals.** Every stage is checked, even one that the string never reaches. Its fault is `:load_outside_table(lightest, heaviest)`, `:invalid_length` if its length isn't a finite number above 0, or `:load_rising` if its load is above the previous stage's. An equal load is fine.
 
 ## Nameplate mode
-`nameplate_runtime` is for comparing results with a datasheet, and not for sizing a string. It's marked as an opt-out, and its answers have the mode `:nameplate`. To ban it, put this in your project's package.stet, and a program that calls it won't build:
+`nameplate_runtime` is for comparing results with a datasheet, and not for sizing a string. It's marked as an opt-out, and its answers have the mode `:nameplate`.
+
+To compare a staged plan with the maker's figures, pass that function to `plan_runtime_like`. With the sheet and the outage above:
+
+```stet
+rated = autonomy.plan_runtime_like(autonomy.nameplate_runtime, sheet, outage, final_watts: 500)
+Console.print("{rated.minutes.to_fixed(1)} minutes, {rated.mode}")  // 38.0 minutes, nameplate
+Console.print("it runs out in stage {rated.runs_out_in_stage}")  // 3
+for share in rated.shares { Console.print(share.to_fixed(2)) }  // 0.25, 0.25 and 0.50
+```
+
+Each stage then uses the nameplate runtime at its load, so the temperature and the age still count. The rest of the working and the refusals are `plan_runtime`'s. Dividing a derated plan's minutes by 0.8 isn't the same, and would give 32.5 here.
+
+The function that you pass only chooses the mode, so `autonomy.runtime` gives a derated plan. It's asked once, about the final load, after the plan has been checked. If it's a function of your own and it refuses that load, the plan is refused for the same reason.
+
+To ban nameplate mode, for steady loads and plans alike, put this in your project's package.stet. A program that calls `nameplate_runtime`, or passes it, then won't build:
 
     limits
       nobody may use facilities/autonomy.nameplate_runtime
@@ -111,7 +127,7 @@ A ban stops the call. It can't stop a program from reading the rows that it pass
 These hold for every table and every steady load, in both modes, with floating-point rounding counted.
 - A table is accepted exactly when it meets the rules above, and a refusal names its first bad row and a fault that the row really has. Here "too steep" means that the library's formula for the gain overflows.
 - Conditions are refused only for the reasons above, and always for those. The reason that's given is true of them, and a refused load comes with the table's real lightest and heaviest loads.
-- No call panics. If your program says `must not panic`, also write `claim never panics` in the function that calls `runtime`, or its release is refused. That isn't enough for the two questions about a plan, though they're proved not to panic here, so a program that asks them has to say `must only panic explicitly` instead.
+- No call panics, unless you pass in a function of your own that does. If your program says `must not panic`, also write `claim never panics` in the function that calls `runtime`, or its release is refused. That isn't enough for the questions about a plan, in either mode, though they're proved not to panic here, so a program that asks them has to say `must only panic explicitly` instead.
 - Runtime never rises as the load grows, the room moves away from 25 °C in either direction, or the cells age.
 - A load inside the table is read from the two rows that bracket it, and so is the gain per watt.
 - The runtime and the gain are that reading times the shares in the table above, at exactly those rates.
@@ -122,31 +138,33 @@ These hold for every table and every steady load, in both modes, with floating-p
 - Each answer is marked with the mode that was asked for.
 - The gain per watt is finite and never negative, and is missing only at the lightest load.
 
-These hold for every plan, with rounding counted.
-- A plan or a target is refused only for the reasons above, and always for those. The refusal gives the first fault in the order that NOTES.md lists, with the stage's number, and the table's real range if the load is outside it.
-- A plan's minutes, its shares and the stage where it runs out are as described above, as that's worked out in floats, and its answer is marked as derated.
-- With no timed stages, a plan lasts exactly the derated runtime at its load.
-- A load that you're told you can keep is allowed, lasts the target when you ask about that plan, and comes with that plan's answer.
+These hold for every plan, with rounding counted. Those about how long it lasts hold in both modes, whether you call `plan_runtime` or pass `nameplate_runtime` to `plan_runtime_like`.
+- A plan, in either mode, or a target is refused only for the reasons above, and always for those. The refusal gives the first fault in the order that NOTES.md lists, with the stage's number, and the table's real range if the load is outside it.
+- A plan's minutes, its shares and the stage where it runs out are as described above, as that's worked out in floats, and its answer is marked with the mode that was asked for.
+- With no timed stages, a plan lasts exactly the runtime at its load, in the same mode.
+- A load that you're told you can keep is allowed, lasts the target when you ask about that plan derated, and comes with that derated answer.
 - You're only given no load if the table's lightest falls short, and then you get the plan's answer at that load.
 
 These hold for every plan whose table has no runtime above 10^50 minutes, and whose stages are each at least 10^-50 minutes long.
 - No allowed load that's heavier than the one you're told to keep lasts the target, and if you're given no load, none does.
-- More load in any stage, a room further from 25 °C or older cells never make a plan last longer, however small the step.
-- A plan lasts no less than its first load would alone, and no longer than its final load would, to one part in 10^14 for each timed stage. For this one the limits are 10^20 and 10^-20 minutes, and a billion stages.
+- A plan's derated minutes are never above its nameplate minutes, with rounding counted.
+- More load in any stage, a room further from 25 °C or older cells never make a plan last longer, in either mode, however small the step.
+- A plan lasts no less than its first load would alone, and no longer than its final load would, in the same mode, to one part in 10^14 for each timed stage. For this one the limits are 10^20 and 10^-20 minutes, and a billion stages.
 
 The proofs are about the library's arithmetic. They don't show that real cells follow this curve between rows, or lose runtime at these rates.
 
 ## What the compiler checks
-- Only `runtime` and `nameplate_runtime` give out what the library reads between a table's rows, whether a runtime or a slope, and plans get theirs from `runtime`. A new public function or method that called that code to get around a ban wouldn't build (test/routes.sh tries it). That doesn't cover one that works a figure out afresh from `sheet.rows`.
+- Only `runtime`, `nameplate_runtime` and the three functions for plans give out what the library reads between a table's rows, whether a runtime or a slope. A new public function or method that called that code to get around a ban wouldn't build (test/routes.sh tries it). That doesn't cover one that works a figure out afresh from `sheet.rows`, or that makes up a nameplate answer to hand to `plan_runtime_like`, which only code inside this package can do.
 
 ## What's only tested
 - That shedding load, as far as the next lighter row, buys at least what the gain promised. It's tested on rows from the smallest float to the largest, to one part in 10^12, plus 2 × 10^-14 minutes.
 - That the reading between two rows is the energy's straight line divided by the load, and that the gain is its slope. The code and its claims use a rearranged formula, which tests/plain.tests compares with those words.
 - That a derated runtime doesn't outlast a new string whose runtime falls as a power of its load, for powers from 1 to 1.5 and rows up to four times the load apart.
 - That a row is refused as too steep only if its gain is too large for a float, which no table of real sizes comes near.
-- The last three rules for plans, beyond the sizes that they're proved for. They're tested from the smallest float to the largest.
+- The last four rules for plans, beyond the sizes that they're proved for. They're tested in both modes, from the smallest float to the largest.
 - That a plan's shares are each from 0 to 1, and add up to 1 apart from rounding.
-- That both questions together take under half a second for 10,000 stages (test/long_plan.stet). They take a few milliseconds.
+- That a plan's runtime in both modes and its load to keep together take under half a second for 10,000 stages (test/long_plan.stet). They take a few milliseconds.
 - Which reason is given when a table's row or a steady load's conditions have several faults.
+- What `plan_runtime_like` does with any function but `nameplate_runtime`.
 - The wording of every refusal, word for word.
-- That a site's ban stops a build, that the package's private parts can't be used to get around it, and that a caller can't make or change a `Runtime` or a `PlanRuntime` (test/policy.sh). Plans still build under a ban.
+- That a site's ban stops a build, for a steady load or a plan, that the package's private parts can't be used to get around it, and that a caller can't make or change a `Runtime` or a `PlanRuntime` (test/policy.sh). Derated plans still build under a ban.
