@@ -124,34 +124,37 @@ To ban nameplate mode, for steady loads and plans alike, put this in your projec
 A ban stops the call. It can't stop a program from reading the rows that it passed in, or from dividing an answer by 0.8.
 
 ## What's proved
-These hold for every table and every steady load, in both modes, with floating-point rounding counted.
-- A table is accepted exactly when it meets the rules above, and a refusal names its first bad row and a fault that the row really has. Here "too steep" means that the library's formula for the gain overflows.
-- Conditions are refused only for the reasons above, and always for those. The reason that's given is true of them, and a refused load comes with the table's real lightest and heaviest loads.
-- No call panics, unless you pass in a function of your own that does. If your program says `must not panic`, also write `claim never panics` in the function that calls `runtime`, or its release is refused. That isn't enough for the questions about a plan, in either mode, though they're proved not to panic here, so a program that asks them has to say `must only panic explicitly` instead.
+The proofs are about the library's arithmetic, with floating-point rounding counted. They don't show that real cells follow this curve between rows, or lose runtime at these rates. They also take the library's formulas for the reading between two rows and for its gain as given. That those formulas match the description above is only tested.
+
+**Every table and steady load,** in both modes:
+- A table is accepted exactly when it meets the rules above. A refusal names its first bad row, and a fault that the row really has.
+- A load, a temperature or an age is refused only for the reasons above, and always for those. The reason that you're given is true, and a refused load comes with the table's real range.
 - Runtime never rises as the load grows, the room moves away from 25 °C in either direction, or the cells age.
 - A load inside the table is read from the two rows that bracket it, and so is the gain per watt.
-- The runtime and the gain are that reading times the shares in the table above, at exactly those rates.
+- The runtime and the gain are derated at exactly the rates above.
 - The derated runtime is never negative, and never above the nameplate runtime.
 - No runtime is above that of a row with the same load or a lighter one, and no derated runtime is above 80% of that row's.
-- Between two rows, no runtime is above the straight line between theirs, as that's worked out in floats.
-- At 25 °C and 0 months, nameplate mode gives each row's own runtime, and gives it for every load between two rows that share it.
-- Each answer is marked with the mode that was asked for.
+- Between two rows, no runtime is above the straight line between theirs, apart from rounding.
+- At 25 °C and 0 months, nameplate mode gives each row's own runtime. If two rows have the same runtime, so does every load between them.
+- Each answer is marked with the mode that you asked for.
 - The gain per watt is finite and never negative, and is missing only at the lightest load.
 
-These hold for every plan, with rounding counted. Those about how long it lasts hold in both modes, whether you call `plan_runtime` or pass `nameplate_runtime` to `plan_runtime_like`.
-- A plan, in either mode, or a target is refused only for the reasons above, and always for those. The refusal gives the first fault in the order that NOTES.md lists, with the stage's number, and the table's real range if the load is outside it.
-- A plan's minutes, its shares and the stage where it runs out are as described above, as that's worked out in floats, and its answer is marked with the mode that was asked for.
-- With no timed stages, a plan lasts exactly the runtime at its load, in the same mode.
-- A load that you're told you can keep is allowed, lasts the target when you ask about that plan derated, and comes with that derated answer.
-- You're only given no load if the table's lightest falls short, and then you get the plan's answer at that load.
+**Every plan.** Here and below, "both modes" means `plan_runtime`, and `plan_runtime_like` with `nameplate_runtime`. The load to keep is always derated.
+- A plan, in both modes, or a target is refused only for the reasons above, and always for those. You're given the first fault in the order that NOTES.md lists. A bad stage comes with its number, and a load outside the table with the table's real range.
+- In both modes, a plan's minutes, its shares and the stage where it runs out are worked out in floats by the steps above. Its answer is marked with the mode that you asked for.
+- In both modes, a plan with no timed stages lasts exactly the runtime at its load.
+- A load that you're told to keep is allowed and lasts the target, and comes with the answer that `plan_runtime` gives for it.
+- You're only told `:falls_short` if the table's lightest load does fall short, and then you get the plan's answer at that load.
 
-These hold for every plan whose table has no runtime above 10^50 minutes, and whose stages are each at least 10^-50 minutes long.
-- No allowed load that's heavier than the one you're told to keep lasts the target, and if you're given no load, none does.
-- A plan's derated minutes are never above its nameplate minutes, with rounding counted.
-- More load in any stage, a room further from 25 °C or older cells never make a plan last longer, in either mode, however small the step.
-- A plan lasts no less than its first load would alone, and no longer than its final load would, in the same mode, to one part in 10^14 for each timed stage. For this one the limits are 10^20 and 10^-20 minutes, and a billion stages.
+**Every plan of a realistic size.** That means no runtime in the table above 10^50 minutes, and no stage shorter than 10^-50 minutes.
+- No allowed load that's heavier than the one you're told to keep lasts the target. If you're told `:falls_short`, no allowed load lasts it.
+- A plan's derated minutes are never above its nameplate minutes.
+- In both modes, more load in any stage, a room further from 25 °C or older cells never make a plan last longer, however small the step.
+- In both modes, a plan lasts no less than its first load would alone, and no longer than its final load would. Rounding may add or take one part in 10^14 for each timed stage. This rule is proved for runtimes up to 10^20 minutes, and up to a billion stages of at least 10^-20 minutes each.
 
-The proofs are about the library's arithmetic. They don't show that real cells follow this curve between rows, or lose runtime at these rates.
+**No call panics,** unless you pass in a function of your own that does. If your program has a rule about panics, its release needs the following:
+- `must only panic explicitly` works with every call.
+- `must not panic` works with `runtime` and `nameplate_runtime`, if you write `claim never panics` in the function that calls them. It doesn't work with the three functions for plans.
 
 ## What the compiler checks
 - Only `runtime`, `nameplate_runtime` and the three functions for plans give out what the library reads between a table's rows, whether a runtime or a slope. A new public function or method that called that code to get around a ban wouldn't build (test/routes.sh tries it). That doesn't cover one that works a figure out afresh from `sheet.rows`, or that makes up a nameplate answer to hand to `plan_runtime_like`, which only code inside this package can do.
@@ -160,8 +163,8 @@ The proofs are about the library's arithmetic. They don't show that real cells f
 - That shedding load, as far as the next lighter row, buys at least what the gain promised. It's tested on rows from the smallest float to the largest, to one part in 10^12, plus 2 × 10^-14 minutes.
 - That the reading between two rows is the energy's straight line divided by the load, and that the gain is its slope. The code and its claims use a rearranged formula, which tests/plain.tests compares with those words.
 - That a derated runtime doesn't outlast a new string whose runtime falls as a power of its load, for powers from 1 to 1.5 and rows up to four times the load apart.
-- That a row is refused as too steep only if its gain is too large for a float, which no table of real sizes comes near.
-- The last four rules for plans, beyond the sizes that they're proved for. They're tested in both modes, from the smallest float to the largest.
+- That a row is refused as `:too_steep` only if its gain per watt really is too large for a float, which no table of real sizes comes near.
+- The four rules for plans of a realistic size, beyond the sizes that they're proved for. They're tested from the smallest float to the largest.
 - That a plan's shares are each from 0 to 1, and add up to 1 apart from rounding.
 - That a plan's runtime in both modes and its load to keep together take under half a second for 10,000 stages (test/long_plan.stet). They take a few milliseconds.
 - Which reason is given when a table's row or a steady load's conditions have several faults.
