@@ -11,6 +11,16 @@ pub fn table_a() -> Datasheet {
   ])
 }
 
+// Its maker caps the runtimes, so it's level up to 200 W.
+pub fn table_b() -> Datasheet {
+  Datasheet.new([
+    Row { watts: 100.0, minutes: 240.0 },
+    Row { watts: 200.0, minutes: 240.0 },
+    Row { watts: 400.0, minutes: 90.0 },
+    Row { watts: 800.0, minutes: 30.0 },
+  ])
+}
+
 // Takes each timed stage's watts and minutes.
 pub fn after(stages: [(F64, F64)], celsius: F64 = 25.0, age_months: F64 = 0.0) -> Outage {
   Outage { stages: stages.map(((watts, minutes)) => Stage { watts, minutes }), celsius, age_months }

@@ -1,0 +1,66 @@
+// Checks what `plan_runtime_like` does with a function of the caller's own.
+
+import autonomy { Conditions, ConditionsError, Datasheet, Outage, Runtime }
+
+import ./plans { after, summary, table_a, table_b }
+
+type Steady = pure fn(Datasheet, Conditions) -> Runtime fails ConditionsError
+
+fn with_margin(sheet: Datasheet, now: Conditions) -> Runtime fails ConditionsError {
+  autonomy.runtime(sheet, Conditions { ..now, watts: now.watts * 1.25 })
+}
+
+fn outcome(steady: Steady, outage: Outage, final_watts: F64, sheet: Datasheet = table_a()) -> Text {
+  answer = autonomy.plan_runtime_like(steady, sheet, outage, final_watts) catch e { return "{e}" }
+  "{answer.mode}, {summary(answer)}"
+}
+
+const not_own = "the runtime given for its load isn't the library's own in the plan's mode"
+const outside = "the load is outside the runtime table, which goes from 500 W to 2000 W"
+
+test "a function that adds a margin to the load has its plan refused" {
+  (outage, watts) = each((after([]), 1600.0), (after([(1600.0, 2.0), (800.0, 6.0)]), 500.0))
+  expect outcome(with_margin, outage, watts) == "stage 1 of the plan is refused: {not_own}"
+}
+
+test "a load that the function refuses is refused by its stage's number" {
+  expect outcome(with_margin, after([(2000.0, 2.0)]), 500.0)
+    == "stage 1 of the plan is refused: {outside}"
+}
+
+test "the plan's own checks come before the function's answers" {
+  expect outcome(with_margin, after([(1600.0, 2.0)]), 400.0)
+    == "stage 2 of the plan is refused: {outside}"
+}
+
+fn with_margin_at(watts: F64, sheet: Datasheet, now: Conditions) -> Runtime fails ConditionsError {
+  if now.watts == watts { with_margin(sheet, now) } else { autonomy.runtime(sheet, now) }
+}
+
+test "the function is asked about stages that the string never reaches" {
+  (watts, number) = each((1000.0, 2), (500.0, 3))
+  outage = after([(2000.0, 100.0), (1000.0, 6.0)])
+  expect outcome((sheet, now) => with_margin_at(watts, sheet, now), outage, 500.0)
+    == "stage {number} of the plan is refused: {not_own}"
+}
+
+fn in_two_modes(sheet: Datasheet, now: Conditions) -> Runtime fails ConditionsError {
+  if now.watts == 2000.0 { return autonomy.runtime(sheet, now) }
+  autonomy.nameplate_runtime(sheet, now)
+}
+
+test "a change of mode is refused, even where both modes give 0 minutes" {
+  expect outcome(in_two_modes, after([(2000.0, 100.0), (1000.0, 6.0)], 120.0), 500.0)
+    == "stage 2 of the plan is refused: {not_own}"
+}
+
+test "a function is accepted where its runtimes are the library's own" {
+  expect outcome(with_margin, after([(160.0, 10.0)]), 120.0, table_b())
+    == "derated, 192 minutes, stage 2, shares 0.052083 0.947917"
+
+  outage = after([(2000.0, 2.0), (1000.0, 6.0)])
+  expect outcome(autonomy.nameplate_runtime, outage, 500.0)
+    == "nameplate, 38 minutes, stage 3, shares 0.25 0.25 0.5"
+  expect outcome(autonomy.runtime, outage, 500.0)
+    == "derated, 26 minutes, stage 3, shares 0.3125 0.3125 0.375"
+}
