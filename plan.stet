@@ -300,6 +300,11 @@ pub spec fn is_allowed_load(sheet: Datasheet, stages: [Stage], watts: F64) -> Bo
   is_in_table(sheet, watts) and (stages.size == 0 or watts <= stages[stages.size - 1].watts)
 }
 
+// The load of the stage at an index, where the final stage comes after the timed ones.
+internal spec fn load_in(outage: Outage, final_watts: F64, i: Int) -> F64 {
+  if 0 <= i < outage.stages.size { outage.stages[i].watts } else { final_watts }
+}
+
 spec fn are_good_stages(sheet: Datasheet, stages: [Stage]) -> Bool {
   every i in 0..stages.size { is_good_stage(sheet, stages, i) }
 }

@@ -15,6 +15,29 @@ pub fn nameplate_plan(sheet: Datasheet, outage: Outage, final_watts: F64) -> Pla
   plan_runtime_like(nameplate_runtime, sheet, outage, final_watts)
 }
 
+// A plan never rests on a runtime that the function it was passed doesn't give.
+pub fn plan_like_any(
+  steady: pure fn(Datasheet, Conditions) -> Runtime fails ConditionsError,
+  sheet: Datasheet,
+  outage: Outage,
+  final_watts: F64,
+) -> PlanRuntime fails PlanError {
+  claim if succeeds {
+    is_plan_answer(result.mode, result, sheet, outage, final_watts)
+  }
+
+  claim if succeeds {
+    every i in 0..=outage.stages.size {
+      steady(sheet, at(outage, load_in(outage, final_watts, i))) returns given
+        and given.mode == result.mode
+        and given.minutes
+          == steady_minutes(result.mode, sheet, outage, load_in(outage, final_watts, i))
+    }
+  }
+
+  plan_runtime_like(steady, sheet, outage, final_watts)
+}
+
 pub proof fn no_stages_last_the_runtime(sheet: Datasheet, outage: Outage, watts: F64) {
   require is_plannable(sheet, outage), is_allowed_load(sheet, outage.stages, watts)
   require outage.stages.size == 0
@@ -145,10 +168,6 @@ spec fn at(outage: Outage, watts: F64) -> Conditions {
 
 spec fn life_share_in(mode: Mode) -> F64 {
   if mode == :derated { 0.8 } else { 1.0 }
-}
-
-spec fn load_in(outage: Outage, final_watts: F64, i: Int) -> F64 {
-  if 0 <= i < outage.stages.size { outage.stages[i].watts } else { final_watts }
 }
 
 // When the string would be spent, if the stage at an index went on without end.

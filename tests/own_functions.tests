@@ -64,3 +64,52 @@ test "a function is accepted where its runtimes are the library's own" {
   expect outcome(autonomy.runtime, outage, 500.0)
     == "derated, 26 minutes, stage 3, shares 0.3125 0.3125 0.375"
 }
+
+// What a function does when it's asked about one stage.
+type Reply = derated | nameplate | lighter | heavier | older | refusal
+
+fn reply_with(reply: Reply, sheet: Datasheet, now: Conditions) -> Runtime fails ConditionsError {
+  match reply {
+    :derated => autonomy.runtime(sheet, now)
+    :nameplate => autonomy.nameplate_runtime(sheet, now)
+    :lighter => autonomy.runtime(sheet, Conditions { ..now, watts: now.watts - 1e-11 })
+    :heavier => autonomy.nameplate_runtime(sheet, Conditions { ..now, watts: now.watts + 1e-11 })
+    :older => autonomy.runtime(sheet, Conditions { ..now, age_months: now.age_months + 12.0 })
+    :refusal => fail :load_outside_table(now.watts + 1.0, 9000.0)
+  }
+}
+
+test "a plan is refused at the first stage whose answer isn't the library's own" {
+  replies = [each(Reply.all), each(Reply.all), each(Reply.all)]
+  loads = [1800.0, 1200.0, 600.0]
+  outage = after([(loads[0], each(2.0, 100.0)), (loads[1], 3.0)], 30.0, 24.0)
+  found = outcome(
+    (sheet, now) => reply_with(
+      replies[loads.find(now.watts) else panic("no such stage")],
+      sheet,
+      now,
+    ),
+    outage,
+    loads[2],
+  )
+
+  for i, reply in replies {
+    refused = "stage {i + 1} of the plan is refused"
+    if reply == :refusal {
+      expect found == "{refused}: {ConditionsError.load_outside_table(loads[i] + 1.0, 9000.0)}"
+      return
+    }
+
+    if reply is not (:derated | :nameplate) or reply != replies[0] {
+      expect found == "{refused}: {not_own}"
+      return
+    }
+  }
+
+  expect found
+    == if replies[0] == :derated {
+      outcome(autonomy.runtime, outage, loads[2])
+    } else {
+      outcome(autonomy.nameplate_runtime, outage, loads[2])
+    }
+}
