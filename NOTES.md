@@ -21,6 +21,7 @@ None.
 15. A plan's derated minutes are never above its nameplate minutes, with rounding counted.
 16. With no timed stages, a plan's nameplate minutes are exactly the nameplate runtime at its load.
 17. A plan is refused for the same reasons in both modes, in the same order and the same words.
+18. A plan never rests on a runtime that the function I passed doesn't give. The library's own two functions are never refused for this.
 
 ## Other rules
 - A table of one row is accepted, and answers only that row's load.

@@ -30,8 +30,8 @@ demo/main.stet is a longer example. To build it here, run `stet build demo/main.
 | `runtime(sheet, conditions)` | Returns `minutes`, `minutes_per_watt_shed` and `mode` | A load outside the table, a temperature below absolute zero, a negative age, a NaN or an infinity |
 | `nameplate_runtime(sheet, conditions)` | The same, without the end-of-life derating | The same |
 | `plan_runtime(sheet, outage, final_watts)` | Returns a plan's `minutes`, `runs_out_in_stage`, `shares` and `mode` | The first bad stage, as `:bad_stage(number, fault)`, and a temperature or an age as above |
-| `plan_runtime_like(nameplate_runtime, sheet, outage, final_watts)` | The same, without the end-of-life derating | The same |
-| `load_to_keep(sheet, outage, target_minutes)` | Returns `:keep(watts, answer)` or `:falls_short(answer)` | The same, and a target that isn't a finite number above 0 |
+| `plan_runtime_like(nameplate_runtime, sheet, outage, final_watts)` | The same, without the end-of-life derating | The same, and a function of your own whose runtimes aren't the library's |
+| `load_to_keep(sheet, outage, target_minutes)` | Returns `:keep(watts, answer)` or `:falls_short(answer)` | What `plan_runtime` does, and a target that isn't a finite number above 0 |
 
 Loads have to strictly increase, and runtimes must never increase. Each load is above 0 and each runtime is 0 or more. Both have to be finite, as does the gain per watt between two rows, which is largest at the lighter one.
 
@@ -112,7 +112,11 @@ for share in rated.shares { Console.print(share.to_fixed(2)) }  // 0.25, 0.25 an
 
 Each stage then uses the nameplate runtime at its load, so the temperature and the age still count. The rest of the working and the refusals are `plan_runtime`'s. Dividing a derated plan's minutes by 0.8 isn't the same, and would give 32.5 here.
 
-The function that you pass only chooses the mode, so `autonomy.runtime` gives a derated plan. It's asked once, about the final load, after the plan has been checked. If it's a function of your own and it refuses that load, the plan is refused for the same reason.
+The function that you pass chooses the mode, so `autonomy.runtime` gives a derated plan. After the plan's own checks, it's asked about each stage's load, at the plan's temperature and age, from stage 1 to the final one, even if the string never gets there. Its first answer sets the mode. A function of your own has the plan refused at the first stage where:
+- it refuses the load, and then you get its reason; or
+- its answer has another mode, or minutes that aren't exactly the library's own for that load. That stage's fault is `:runtime_differs`.
+
+So **a site's margin goes on the stages' loads,** the final one too, and not in the function. To add 25% to a stage of 1600 W, plan for 2000 W.
 
 To ban nameplate mode, for steady loads and plans alike, put this in your project's package.stet. A program that calls `nameplate_runtime`, or passes it, then won't build:
 
@@ -143,6 +147,7 @@ The proofs are about the library's arithmetic, with floating-point rounding coun
 - A plan, in both modes, or a target is refused only for the reasons above, and always for those. You're given the first fault in the order that NOTES.md lists. A bad stage comes with its number, and a load outside the table with the table's real range.
 - In both modes, a plan's minutes, its shares and the stage where it runs out are worked out in floats by the steps above. Its answer is marked with the mode that you asked for.
 - In both modes, a plan with no timed stages lasts exactly the runtime at its load.
+- Whatever function you pass to `plan_runtime_like`, a plan is answered only if that function gives every stage's load the library's own runtime, in the mode that the answer is marked with. Otherwise, once the plan's own checks pass, it's refused at the first stage where the function doesn't, for the reason above. `runtime` and `nameplate_runtime` are never refused for this.
 - A load that you're told to keep is allowed and lasts the target, and comes with the answer that `plan_runtime` gives for it.
 - You're only told `:falls_short` if the table's lightest load does fall short, and then you get the plan's answer at that load.
 
@@ -168,6 +173,5 @@ The proofs are about the library's arithmetic, with floating-point rounding coun
 - That a plan's shares are each from 0 to 1, and add up to 1 apart from rounding.
 - That a plan's runtime in both modes and its load to keep together take under half a second for 10,000 stages (test/long_plan.stet). They take a few milliseconds.
 - Which reason is given when a table's row or a steady load's conditions have several faults.
-- What `plan_runtime_like` does with any function but `nameplate_runtime`.
 - The wording of every refusal, word for word.
 - That a site's ban stops a build, for a steady load or a plan, that the package's private parts can't be used to get around it, and that a caller can't make or change a `Runtime` or a `PlanRuntime` (test/policy.sh). Derated plans still build under a ban.

@@ -11,8 +11,9 @@ pub data Outage { stages: List<Stage>, celsius: F64, age_months: F64 }
 // Stages are numbered from 1, and the final load is the last. Only `load_to_keep` has a target.
 pub type PlanError = bad_stage(Int, StageFault) | invalid_temperature | invalid_age | invalid_target
 
-// `load_outside_table` holds the table's lightest and heaviest loads.
-pub type StageFault = load_outside_table(F64, F64) | invalid_length | load_rising
+// `load_outside_table` holds the table's lightest and heaviest loads. Only `plan_runtime_like`
+// gives `runtime_differs`.
+pub type StageFault = load_outside_table(F64, F64) | invalid_length | load_rising | runtime_differs
 
 pub PlanError is Shown {
   fn text(self) -> Text {
@@ -32,6 +33,8 @@ pub StageFault is Shown {
         "{ConditionsError.load_outside_table(lightest, heaviest)}"
       :invalid_length => "its length isn't a finite number of minutes above 0"
       :load_rising => "its load is above the previous stage's"
+      :runtime_differs =>
+        "the runtime given for its load isn't the library's own in the plan's mode"
     }
   }
 }
@@ -49,6 +52,9 @@ pub type PlanRuntime {
 // load lasts the target, and holds the plan's answer at the table's lightest load.
 pub type LoadToKeep = keep(F64, PlanRuntime) | falls_short(PlanRuntime)
 
+// A function that answers for a steady load, as `runtime` and `nameplate_runtime` do.
+pub type Steady = pure fn(Datasheet, Conditions) -> Runtime fails ConditionsError
+
 // Returns how long the string will carry the timed stages and then a final load, always derated.
 pub fn plan_runtime(sheet: Datasheet, outage: Outage, final_watts: F64) -> PlanRuntime
     fails PlanError {
@@ -62,23 +68,28 @@ pub fn plan_runtime(sheet: Datasheet, outage: Outage, final_watts: F64) -> PlanR
 }
 
 // Like `plan_runtime`, but in the mode that `steady` answers in. Pass `nameplate_runtime` to
-// compare a plan with a datasheet. `steady` is asked once, about the final load, and only its mode
-// is used.
+// compare a plan with a datasheet. `steady` is asked about each stage's load, and the plan is
+// refused unless it gives the library's own runtimes, all in one mode. To add a margin, put it on
+// the stages' loads.
 //
 // The caller has to name `nameplate_runtime`, so that a site's ban on it covers plans too. A second
 // restricted function would get past that ban, and if this package named `nameplate_runtime`
 // itself, the ban would stop even the programs that only ask for derated figures.
 pub fn plan_runtime_like(
-  steady: pure fn(Datasheet, Conditions) -> Runtime fails ConditionsError,
+  steady: Steady,
   sheet: Datasheet,
   outage: Outage,
   final_watts: F64,
 ) -> PlanRuntime fails PlanError {
   spec is_good = is_plannable(sheet, outage) and is_allowed_load(sheet, outage.stages, final_watts)
 
-  claim succeeds == (is_good and steady(sheet, outage.at(final_watts)) returns _)
+  claim succeeds == (is_good and agrees_throughout(steady, sheet, outage, final_watts))
   claim if not is_good {
     fails PlanError(reason) and is_first_plan_fault(reason, sheet, outage, final_watts)
+  }
+
+  claim if is_good and fails PlanError(reason) {
+    is_first_disagreement(reason, steady, sheet, outage, final_watts)
   }
 
   claim if succeeds {
@@ -87,13 +98,41 @@ pub fn plan_runtime_like(
   }
 
   check_plan(sheet, outage, final_watts)
+  mode = agreed_mode(steady, sheet, outage, final_watts)
+  plan_answer(mode, sheet, outage, find_ending(mode, sheet, outage), final_watts)
+}
 
-  // Only a function of the caller's own can refuse a load that has passed those checks.
-  Runtime { mode, .. } = steady(sheet, outage.at(final_watts)) catch reason {
-    fail as_plan_error(reason, outage.stages.size + 1)
+// Asks about every stage, even one that the string never reaches. The first answer sets the mode.
+fn agreed_mode(steady: Steady, sheet: Datasheet, outage: Outage, final_watts: F64) -> Mode
+    fails PlanError {
+  proved require is_plannable(sheet, outage), is_allowed_load(sheet, outage.stages, final_watts)
+
+  claim succeeds == agrees_throughout(steady, sheet, outage, final_watts)
+  claim if fails PlanError(reason) {
+    is_first_disagreement(reason, steady, sheet, outage, final_watts)
   }
 
-  plan_answer(mode, sheet, outage, find_ending(mode, sheet, outage), final_watts)
+  claim if succeeds {
+    steady(sheet, outage.at(final_watts)) returns last and last.mode == result
+  }
+
+  var mode = Mode.derated
+  for i in 0..outage.stages.size + 1 {
+    invariant every j in 0..i { agrees_at(steady, sheet, outage, final_watts, j) }
+    invariant i == 0
+      or (steady(sheet, outage.at(load_in(outage, final_watts, 0))) returns first
+        and first.mode == mode)
+
+    watts = outage.stages.get(i)?.watts else final_watts
+    given = steady(sheet, outage.at(watts)) catch reason { fail as_plan_error(reason, i + 1) }
+    if i == 0 { mode = given.mode }
+    if given.mode != mode or given.minutes != full_minutes(mode, sheet, outage, watts) {
+      fail :bad_stage(i + 1, :runtime_differs)
+    }
+  }
+
+  prove agrees_at(steady, sheet, outage, final_watts, outage.stages.size)
+  mode
 }
 
 fn as_plan_error(reason: ConditionsError, stage_number: Int) -> PlanError {
@@ -372,6 +411,62 @@ spec fn quotes_range(fault: StageFault, sheet: Datasheet) -> Bool {
   fault is :load_outside_table(lightest, heaviest)
     and lightest == sheet.rows[0].watts
     and heaviest == sheet.rows[sheet.rows.size - 1].watts
+}
+
+// Whether a function gives a stage's load the library's own runtime, in the mode of its answer for
+// the first stage.
+spec fn agrees_at(
+  steady: Steady,
+  sheet: Datasheet,
+  outage: Outage,
+  final_watts: F64,
+  i: Int,
+) -> Bool {
+  watts = load_in(outage, final_watts, i)
+  steady(sheet, outage.at(load_in(outage, final_watts, 0))) returns first
+    and steady(sheet, outage.at(watts)) returns given
+    and given.mode == first.mode
+    and given.minutes == steady_minutes(first.mode, sheet, outage, watts)
+}
+
+spec fn agrees_throughout(steady: Steady, sheet: Datasheet, outage: Outage, watts: F64) -> Bool {
+  every i in 0..=outage.stages.size { agrees_at(steady, sheet, outage, watts, i) }
+}
+
+spec fn is_first_disagreement(
+  reason: PlanError,
+  steady: Steady,
+  sheet: Datasheet,
+  outage: Outage,
+  watts: F64,
+) -> Bool {
+  any i in 0..=outage.stages.size {
+    (every j in 0..i { agrees_at(steady, sheet, outage, watts, j) })
+      and not agrees_at(steady, sheet, outage, watts, i)
+      and is_due_refusal(reason, steady, sheet, outage.at(load_in(outage, watts, i)), i + 1)
+  }
+}
+
+// Whether a stage's refusal passes on the function's own, or else blames the runtime that it gave.
+spec fn is_due_refusal(
+  reason: PlanError,
+  steady: Steady,
+  sheet: Datasheet,
+  now: Conditions,
+  number: Int,
+) -> Bool {
+  if steady(sheet, now) fails ConditionsError(own) {
+    match own {
+      :load_outside_table(lightest, heaviest) => reason
+          is :bad_stage(stage, :load_outside_table(low, high))
+        and stage == number
+        and identical((low, high), (lightest, heaviest))
+      :invalid_temperature => reason is :invalid_temperature
+      :invalid_age => reason is :invalid_age
+    }
+  } else {
+    reason is :bad_stage(stage, :runtime_differs) and stage == number
+  }
 }
 
 internal spec fn is_plan_answer(

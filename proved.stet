@@ -2,10 +2,10 @@
 // for its proofs.
 
 import ./autonomy {
-  Conditions, ConditionsError, Datasheet, Mode, Outage, PlanError, PlanRuntime, Row, Runtime,
-  ending_index, is_allowed_load, is_answerable, is_first_plan_fault, is_on_the_edge, is_plan_answer,
-  is_plannable, lasts, left_before, load_in, load_to_keep, nameplate_runtime, next_float,
-  plan_runtime, plan_runtime_like, runs_out, runtime, start_of, stated_minutes, steady_minutes,
+  Conditions, Datasheet, Mode, Outage, PlanError, PlanRuntime, Row, Steady, ending_index,
+  is_allowed_load, is_answerable, is_first_plan_fault, is_on_the_edge, is_plan_answer, is_plannable,
+  lasts, left_before, load_in, load_to_keep, nameplate_runtime, next_float, plan_runtime,
+  plan_runtime_like, runs_out, runtime, start_of, stated_minutes, steady_minutes,
 }
 import ./model/datasheet {
   gain_at, minutes_at, minutes_fall_with_load, minutes_stay_under_line, straight_line,

@@ -15,9 +15,20 @@ pub fn nameplate_plan(sheet: Datasheet, outage: Outage, final_watts: F64) -> Pla
   plan_runtime_like(nameplate_runtime, sheet, outage, final_watts)
 }
 
-// A plan never rests on a runtime that the function it was passed doesn't give.
+// Like `plan_runtime`, this is never refused for the runtimes that it's given.
+pub fn derated_plan(sheet: Datasheet, outage: Outage, final_watts: F64) -> PlanRuntime
+    fails PlanError {
+  claim succeeds
+    == (is_plannable(sheet, outage) and is_allowed_load(sheet, outage.stages, final_watts))
+  claim if succeeds { is_plan_answer(:derated, result, sheet, outage, final_watts) }
+
+  plan_runtime_like(runtime, sheet, outage, final_watts)
+}
+
+// A plan never rests on a runtime that the function it was passed doesn't give. Nothing is known
+// of `steady` here, so this also has `plan_runtime_like`'s own claims proved for any function.
 pub fn plan_like_any(
-  steady: pure fn(Datasheet, Conditions) -> Runtime fails ConditionsError,
+  steady: Steady,
   sheet: Datasheet,
   outage: Outage,
   final_watts: F64,

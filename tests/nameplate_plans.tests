@@ -1,6 +1,6 @@
 // Checks how long a staged plan lasts in nameplate mode, and which plans are refused there.
 
-import autonomy { Conditions, ConditionsError, Outage, PlanRuntime }
+import autonomy { Conditions, Outage, PlanRuntime }
 
 import ./plans { after, summary, table_a }
 
@@ -83,26 +83,4 @@ test "a plan is refused just as a derated one is, whatever its faults" {
   }
 
   expect refusal(outage, watts) == "not refused"
-}
-
-test "a function of the caller's own only chooses the mode" {
-  lightest = Conditions { watts: 500.0, celsius: 25.0, age_months: 0.0 }
-  answer = autonomy.plan_runtime_like(
-    (sheet, _) => autonomy.runtime(sheet, lightest),
-    table_a(),
-    after([(1500.0, 4.0)]),
-    750.0,
-  )
-  expect answer.mode == :derated and summary(answer) == "22 minutes, stage 2, shares 0.375 0.625"
-}
-
-test "if a function of the caller's own refuses the final load, so does the plan" {
-  (reason, expected) = each<(ConditionsError, autonomy.PlanError)>(
-    (:load_outside_table(800.0, 900.0), :bad_stage(2, :load_outside_table(800.0, 900.0))),
-    (:invalid_temperature, :invalid_temperature),
-    (:invalid_age, :invalid_age),
-  )
-  outage = after([(1500.0, 4.0)])
-  expect autonomy.plan_runtime_like((_, _) => fail reason, table_a(), outage, 750.0) fails e
-    and e == expected
 }

@@ -1,10 +1,8 @@
 // Checks what `plan_runtime_like` does with a function of the caller's own.
 
-import autonomy { Conditions, ConditionsError, Datasheet, Outage, Runtime }
+import autonomy { Conditions, ConditionsError, Datasheet, Outage, PlanError, Runtime, Steady }
 
 import ./plans { after, summary, table_a, table_b }
-
-type Steady = pure fn(Datasheet, Conditions) -> Runtime fails ConditionsError
 
 fn with_margin(sheet: Datasheet, now: Conditions) -> Runtime fails ConditionsError {
   autonomy.runtime(sheet, Conditions { ..now, watts: now.watts * 1.25 })
@@ -26,6 +24,27 @@ test "a function that adds a margin to the load has its plan refused" {
 test "a load that the function refuses is refused by its stage's number" {
   expect outcome(with_margin, after([(2000.0, 2.0)]), 500.0)
     == "stage 1 of the plan is refused: {outside}"
+}
+
+test "a function that answers about another load has its plan refused" {
+  lightest = Conditions { watts: 500.0, celsius: 25.0, age_months: 0.0 }
+  expect outcome((sheet, _) => autonomy.runtime(sheet, lightest), after([(1500.0, 4.0)]), 750.0)
+    == "stage 1 of the plan is refused: {not_own}"
+}
+
+test "whatever reason the function refuses a load for, so does the plan" {
+  (watts, number) = each((1500.0, 1), (750.0, 2))
+  (reason, expected) = each<(ConditionsError, PlanError)>(
+    (:load_outside_table(800.0, 900.0), :bad_stage(number, :load_outside_table(800.0, 900.0))),
+    (:invalid_temperature, :invalid_temperature),
+    (:invalid_age, :invalid_age),
+  )
+  expect autonomy.plan_runtime_like(
+    (sheet, now) => if now.watts == watts { fail reason } else { autonomy.runtime(sheet, now) },
+    table_a(),
+    after([(1500.0, 4.0)]),
+    750.0,
+  ) fails e and e == expected
 }
 
 test "the plan's own checks come before the function's answers" {
