@@ -49,9 +49,12 @@ pub type Runtime {
   pub readonly mode: Mode,
   pub readonly minutes: F64,
   // The minutes that each watt of shed load buys back, derated as `minutes` is. Each watt buys at
-  // least this, down to the next lighter row. It's none at the lightest row, where the table ends.
+  // least this, as far as the load below. It's none at the lightest row, where the table ends.
   pub readonly minutes_per_watt_shed: F64?,
+  // The next lighter row's load. Shedding past it may buy less, or nothing.
+  pub readonly gain_holds_down_to_watts: F64?,
 }
+  claim (@gain_holds_down_to_watts is none) == (@minutes_per_watt_shed is none)
 
 // Returns how long the string will carry its load, derated for end of life, temperature and age.
 pub fn runtime(sheet: Datasheet, conditions: Conditions) -> Runtime fails ConditionsError {
@@ -93,6 +96,7 @@ fn runtime_in(mode: Mode, sheet: Datasheet, conditions: Conditions) -> Runtime
     mode,
     minutes: datasheet.minutes_at(sheet, conditions.watts) * share,
     minutes_per_watt_shed: datasheet.gain_at(sheet, conditions.watts).map(gain => gain * share),
+    gain_holds_down_to_watts: none,
   }
 }
 

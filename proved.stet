@@ -2,7 +2,7 @@
 // for its proofs.
 
 import ./autonomy {
-  Conditions, Datasheet, Mode, Outage, PlanError, PlanRuntime, Row, Steady, ending_index,
+  Conditions, Datasheet, Mode, Outage, PlanError, PlanRuntime, Row, Runtime, Steady, ending_index,
   is_allowed_load, is_answerable, is_first_plan_fault, is_on_the_edge, is_plan_answer, is_plannable,
   lasts, left_before, load_in, load_to_keep, nameplate_runtime, next_float, plan_runtime,
   plan_runtime_like, runs_out, runtime, start_of, stated_minutes, steady_minutes,
@@ -110,6 +110,19 @@ pub proof fn shedding_never_costs_runtime(sheet: Datasheet, conditions: Conditio
     share_never_adds(gain, share(conditions, 0.8))
     share_never_adds(gain, share(conditions, 1.0))
   }
+}
+
+// A gain comes with the load of the next lighter row, so there's no bend in the curve on the way.
+pub proof fn gain_stops_at_the_next_row(sheet: Datasheet, conditions: Conditions, i: Int) {
+  require is_answerable(sheet, conditions), 1 <= i < sheet.rows.size
+  require sheet.rows[i - 1].watts < conditions.watts <= sheet.rows[i].watts
+
+  claim holds_down_to(runtime(sheet, conditions), sheet.rows[i - 1])
+  claim holds_down_to(nameplate_runtime(sheet, conditions), sheet.rows[i - 1])
+}
+
+spec fn holds_down_to(answer: Runtime, row: Row) -> Bool {
+  answer.gain_holds_down_to_watts is some(watts) and watts == row.watts
 }
 
 // Any of the three may also be the same in both.

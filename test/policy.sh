@@ -73,12 +73,12 @@ write_program 'var answer = autonomy.runtime(sheet, conditions); answer.mode = :
 expect_refusal private-field
 
 # Nor can a figure be put under another answer's mark.
-for change in 'minutes = 60.0' 'minutes_per_watt_shed = 0.072'; do
+for change in 'minutes = 60.0' 'minutes_per_watt_shed = 0.072' 'gain_holds_down_to_watts = 1.0'; do
   write_program "var answer = autonomy.runtime(sheet, conditions); answer.$change"
   expect_refusal private-field
 done
 
-write_program 'answer = autonomy.Runtime { mode: :derated, minutes: 60.0, minutes_per_watt_shed: none }'
+write_program 'answer = autonomy.Runtime { mode: :derated, minutes: 60.0, minutes_per_watt_shed: none, gain_holds_down_to_watts: none }'
 expect_refusal private-field
 
 # Plans are derated by default, so a ban leaves both questions open.
@@ -108,7 +108,7 @@ done
 # Nor can a program ask for that mode by its name, or with an answer that it made up.
 write_program "answer = autonomy.full_minutes(:nameplate, sheet, $outage, conditions.watts)"
 expect_refusal not-public
-like '(_, _) => autonomy.Runtime { mode: :nameplate, minutes: 60.0, minutes_per_watt_shed: none }'
+like '(_, _) => autonomy.Runtime { mode: :nameplate, minutes: 60.0, minutes_per_watt_shed: none, gain_holds_down_to_watts: none }'
 expect_refusal private-field
 
 # A plan's answer can't be made or changed either.

@@ -3,6 +3,8 @@
 
 import autonomy { Conditions, Datasheet, Mode, Row, Runtime }
 
+import ./plans { table_a, table_b }
+
 fn answer_in(mode: Mode, sheet: Datasheet, conditions: Conditions) -> Runtime {
   match mode {
     :derated => autonomy.runtime(sheet, conditions)
@@ -33,6 +35,14 @@ fn keeps_promise(sheet: Datasheet, now: Conditions, reduced_watts: F64) -> Bool 
   })
 }
 
+// Sheds all the way to the load that came with the gain, without looking at the table.
+fn keeps_whole_promise(sheet: Datasheet, now: Conditions) -> Bool {
+  Mode.all.all(mode => {
+    limit = answer_in(mode, sheet, now).gain_holds_down_to_watts else return false
+    limit < now.watts and keeps_promise(sheet, now, limit)
+  })
+}
+
 // The loads that are worth trying between two rows: both ends, a hair inside each, and two more.
 fn loads_between(lighter: Row, heavier: Row, along: F64) -> List<F64> {
   width = heavier.watts - lighter.watts
@@ -50,6 +60,7 @@ fn expect_promises_kept(sheet: Datasheet, celsius: F64, age_months: F64, along: 
   for i in 1..sheet.rows.size {
     loads = loads_between(sheet.rows[i - 1], sheet.rows[i], along)
     for watts in loads.filter(load => load > sheet.rows[i - 1].watts) {
+      expect keeps_whole_promise(sheet, Conditions { watts, celsius, age_months })
       for reduced_watts in loads.filter(load => load <= watts) {
         expect keeps_promise(sheet, Conditions { watts, celsius, age_months }, reduced_watts)
       }
@@ -86,4 +97,29 @@ test "the gain holds between rows of any size" {
       expect_promises_kept(sheet, 41.5, 48.0, 0.9)
     }
   }
+}
+
+fn promise(mode: Mode, sheet: Datasheet, now: Conditions) -> Text {
+  answer = answer_in(mode, sheet, now)
+  gain = answer.minutes_per_watt_shed.map(minutes => minutes.to_fixed(6)) else "no gain"
+  limit = answer.gain_holds_down_to_watts.map(watts => "down to {watts} W") else "no load"
+  "{gain}, {limit}"
+}
+
+test "each gain comes with the next lighter row's load" {
+  (watts, expected) = each(
+    (210.0, "1.088435, down to 200 W"),
+    (400.0, "0.300000, down to 200 W"),
+    (401.0, "0.238804, down to 400 W"),
+    (200.0, "0.000000, down to 100 W"),
+    (100.0, "no gain, no load"),
+  )
+  expect promise(:derated, table_b(), Conditions { watts, celsius: 25.0, age_months: 0.0 })
+    == expected
+}
+
+test "a gain holds as far in both modes" {
+  now = Conditions { watts: 750.0, celsius: 30.0, age_months: 24.0 }
+  expect promise(:derated, table_a(), now) == "0.044663, down to 500 W"
+  expect promise(:nameplate, table_a(), now) == "0.055828, down to 500 W"
 }
