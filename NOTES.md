@@ -12,7 +12,7 @@ None.
 6. I never get a nameplate figure, for a steady load or a plan, unmarked or in a program whose policy bans it. A ban on `nameplate_runtime` covers both.
 7. Shedding load is never said to cost me runtime, and what it's said to buy is the slope of the runtime that I was given.
 8. Between two rows, I'm never promised more than the straight line between their runtimes, apart from rounding.
-9. Shedding load as far as the next lighter row buys me at least what I was told, apart from rounding.
+9. Each gain comes with the load down to which it holds, which is the next lighter row's. Shedding that far buys me at least what I was told, apart from rounding.
 10. A load that I'm told I can keep really lasts the target when I ask about that plan, with rounding counted, and no heavier load that's allowed does.
 11. More load in any stage, a room further from 25 °C or older cells never make a plan last longer, in either mode, however small the step.
 12. A plan lasts no less than its first load would alone, and no longer than its final load would, in the same mode and apart from rounding.

@@ -1,5 +1,5 @@
 # autonomy
-A Stet package that says how long a string of battery cells will carry a load. Give it the maker's runtime table at 25 °C, the load, the room's temperature and the cells' age. It returns the minutes of runtime, derated for end of life, temperature and age, and the minutes that each watt of shed load buys back. For an outage whose load is shed in stages, it says how long the plan lasts, and what load can be kept for the time that you need.
+A Stet package that says how long a string of battery cells will carry a load. Give it the maker's runtime table at 25 °C, the load, the room's temperature and the cells' age. It returns the minutes of runtime, derated for end of life, temperature and age, and the minutes that each watt of shed load buys back, with the load down to which that holds. For an outage whose load is shed in stages, it says how long the plan lasts, and what load can be kept for the time that you need.
 
 ## Using it
 In your project, run `stet add DIR facilities/autonomy`, where DIR is this folder. It needs no grants.
@@ -16,8 +16,10 @@ fn main() {
 
   answer = autonomy.runtime(sheet, Conditions { watts: 750, celsius: 30, age_months: 24 })
   Console.print("{answer.minutes.to_fixed(1)} minutes")  // 25.1 minutes
-  if answer.minutes_per_watt_shed is some(gain) {
-    Console.print("each watt shed buys {gain.to_fixed(3)} minutes")  // 0.045
+  if answer.minutes_per_watt_shed is some(gain)
+      and answer.gain_holds_down_to_watts is some(limit) {
+    // each watt shed buys 0.045 minutes, down to 500 W
+    Console.print("each watt shed buys {gain.to_fixed(3)} minutes, down to {limit} W")
   }
 }
 ```
@@ -27,7 +29,7 @@ demo/main.stet is a longer example. To build it here, run `stet build demo/main.
 | Call | What it does | It refuses |
 |-|-|-|
 | `Datasheet.new(rows)` | Checks the maker's table | An empty table, or the first bad row, as `:bad_row(number, fault)`. Rows count from 1 |
-| `runtime(sheet, conditions)` | Returns `minutes`, `minutes_per_watt_shed` and `mode` | A load outside the table, a temperature below absolute zero, a negative age, a NaN or an infinity |
+| `runtime(sheet, conditions)` | Returns `minutes`, `minutes_per_watt_shed`, `gain_holds_down_to_watts` and `mode` | A load outside the table, a temperature below absolute zero, a negative age, a NaN or an infinity |
 | `nameplate_runtime(sheet, conditions)` | The same, without the end-of-life derating | The same |
 | `plan_runtime(sheet, outage, final_watts)` | Returns a plan's `minutes`, `runs_out_in_stage`, `shares` and `mode` | The first bad stage, as `:bad_stage(number, fault)`, and a temperature or an age as above |
 | `plan_runtime_like(nameplate_runtime, sheet, outage, final_watts)` | The same, without the end-of-life derating | The same, and a function of your own whose runtimes aren't the library's |
@@ -53,7 +55,9 @@ Between the two rows that bracket the load, the energy that the string delivers 
 
 **Pass in every row that the maker gives.** A runtime between rows is an estimate, and can be a little above the maker's own figure, or more where the rows are far apart. Without its middle row, the example's table gives a new string 25.3 minutes at 1000 W (20.3 derated), where that row says 24.
 
-`minutes_per_watt_shed` is the slope of the runtime at the load, toward lighter loads, and is derated as the runtime is. On a row it comes from that row and the next lighter one, and at the table's lightest load it's none. It grows as load is shed, so shedding as far as the next lighter row buys **at least** the gain times the watts shed, apart from rounding.
+`minutes_per_watt_shed` is the slope of the runtime at the load, toward lighter loads, and is derated as the runtime is. On a row it comes from that row and the next lighter one, and at the table's lightest load it's none. It grows as load is shed, as far as the next lighter row.
+
+`gain_holds_down_to_watts` is that row's load, and is none when the gain is. Shedding that far buys **at least** the gain times the watts shed, apart from rounding. Past it, a watt may buy much less, or nothing where the table is level, so ask again at the lighter load.
 
 ## Shedding load in stages
 A plan has zero or more timed stages, and then a final load that runs until the string is spent. Stages count from 1, and the final load is the last. An `Outage` holds the timed stages, with one temperature and one age for the whole plan.
@@ -142,6 +146,7 @@ The proofs are about the library's arithmetic, with floating-point rounding coun
 - At 25 °C and 0 months, nameplate mode gives each row's own runtime. If two rows have the same runtime, so does every load between them.
 - Each answer is marked with the mode that you asked for.
 - The gain per watt is finite and never negative, and is missing only at the lightest load.
+- Each gain comes with the next lighter row's load, and where there's no gain there's no such load.
 
 **Every plan.** Here and below, "both modes" means `plan_runtime`, and `plan_runtime_like` with `nameplate_runtime`. The load to keep is always derated.
 - A plan, in both modes, or a target is refused only for the reasons above, and always for those. You're given the first fault in the order that NOTES.md lists. A bad stage comes with its number, and a load outside the table with the table's real range.
@@ -165,7 +170,7 @@ The proofs are about the library's arithmetic, with floating-point rounding coun
 - Only `runtime`, `nameplate_runtime` and the three functions for plans give out what the library reads between a table's rows, whether a runtime or a slope. A new public function or method that called that code to get around a ban wouldn't build (test/routes.sh tries it). That doesn't cover one that works a figure out afresh from `sheet.rows`, or that makes up a nameplate answer to hand to `plan_runtime_like`, which only code inside this package can do.
 
 ## What's only tested
-- That shedding load, as far as the next lighter row, buys at least what the gain promised. It's tested on rows from the smallest float to the largest, to one part in 10^12, plus 2 × 10^-14 minutes.
+- That shedding load, as far as the load that comes with the gain, buys at least what the gain promised. It's tested on rows from the smallest float to the largest, to one part in 10^12, plus 2 × 10^-14 minutes.
 - That the reading between two rows is the energy's straight line divided by the load, and that the gain is its slope. The code and its claims use a rearranged formula, which tests/plain.tests compares with those words.
 - That a derated runtime doesn't outlast a new string whose runtime falls as a power of its load, for powers from 1 to 1.5 and rows up to four times the load apart.
 - That a row is refused as `:too_steep` only if its gain per watt really is too large for a float, which no table of real sizes comes near.

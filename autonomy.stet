@@ -92,11 +92,12 @@ fn runtime_in(mode: Mode, sheet: Datasheet, conditions: Conditions) -> Runtime
   }
 
   share = derating.combined_share(conditions.celsius, conditions.age_months, life_share)
+  gain = datasheet.gain_at(sheet, conditions.watts)
   Runtime {
     mode,
     minutes: datasheet.minutes_at(sheet, conditions.watts) * share,
-    minutes_per_watt_shed: datasheet.gain_at(sheet, conditions.watts).map(gain => gain * share),
-    gain_holds_down_to_watts: none,
+    minutes_per_watt_shed: gain.map(full => full.minutes_per_watt * share),
+    gain_holds_down_to_watts: gain?.down_to_watts,
   }
 }
 
@@ -143,7 +144,9 @@ spec fn is_answer(answer: Runtime, sheet: Datasheet, conditions: Conditions, mod
   answer.mode == mode
     and answer.minutes == datasheet.minutes_at(sheet, conditions.watts) * share
     and match datasheet.gain_at(sheet, conditions.watts) {
-      some(gain) => answer.minutes_per_watt_shed is some(scaled) and scaled == gain * share
+      some(gain) => answer.minutes_per_watt_shed is some(scaled)
+        and scaled == gain.minutes_per_watt * share
+        and answer.gain_holds_down_to_watts == gain.down_to_watts
       none => answer.minutes_per_watt_shed is none
     }
 }

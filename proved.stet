@@ -107,8 +107,8 @@ pub proof fn shedding_never_costs_runtime(sheet: Datasheet, conditions: Conditio
 
   if gain_at(sheet, conditions.watts) is some(gain) {
     // Each mode scales the table's gain by a share from 0 to 1.
-    share_never_adds(gain, share(conditions, 0.8))
-    share_never_adds(gain, share(conditions, 1.0))
+    share_never_adds(gain.minutes_per_watt, share(conditions, 0.8))
+    share_never_adds(gain.minutes_per_watt, share(conditions, 1.0))
   }
 }
 

@@ -16,8 +16,9 @@ fn main() {
     }
 
     Console.print("{watts} W: {answer.minutes.to_fixed(1)} minutes")
-    if answer.minutes_per_watt_shed is some(gain) {
-      Console.print("  each watt shed buys {gain.to_fixed(3)} minutes")
+    if answer.minutes_per_watt_shed is some(gain)
+        and answer.gain_holds_down_to_watts is some(limit) {
+      Console.print("  each watt shed buys {gain.to_fixed(3)} minutes, down to {limit} W")
     }
   }
 }

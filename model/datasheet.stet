@@ -92,21 +92,26 @@ pub fn minutes_at(sheet: Datasheet, watts: F64) -> F64 {
   interpolate(lighter, heavier, watts)
 }
 
-// How fast `minutes_at` grows as load is shed, in minutes per watt. It's none at the table's
-// lightest load, since nothing is known of lighter ones.
-pub fn gain_at(sheet: Datasheet, watts: F64) -> F64? {
+// Each watt shed buys at least `minutes_per_watt`, until the load is `down_to_watts`.
+pub data Gain { minutes_per_watt: F64, down_to_watts: F64 }
+
+// How fast `minutes_at` grows as load is shed. It's none at the table's lightest load, since
+// nothing is known of lighter ones.
+pub fn gain_at(sheet: Datasheet, watts: F64) -> Gain? {
   require sheet.covers(watts)
 
   claim (result is none) == (watts == sheet.rows[0].watts)
-  claim if result is some(gain) { 0.0 <= gain < F64.infinity() }
+  claim if result is some(gain) { 0.0 <= gain.minutes_per_watt < F64.infinity() }
   claim every i in 1..sheet.rows.size {
     if sheet.rows[i - 1].watts < watts <= sheet.rows[i].watts {
-      result is some(gain) and gain == slope(sheet.rows[i - 1], sheet.rows[i], watts)
+      result is some(gain)
+        and gain.minutes_per_watt == slope(sheet.rows[i - 1], sheet.rows[i], watts)
+        and gain.down_to_watts == sheet.rows[i - 1].watts
     }
   }
 
   (lighter, heavier) = try bracket(sheet, watts)
-  gain_between(lighter, heavier, watts)
+  Gain { minutes_per_watt: gain_between(lighter, heavier, watts), down_to_watts: lighter.watts }
 }
 
 // Finds the rows on either side of a load. A load that's on a row is paired with the row before,

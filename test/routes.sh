@@ -47,7 +47,7 @@ expect_method_refusal() {
 }
 
 expect_method_refusal minutes_at 'minutes_at(self, @heaviest_watts())'
-expect_method_refusal gain_at 'gain_at(self, @heaviest_watts())'
+expect_method_refusal gain_at 'gain_at(self, @heaviest_watts())?.minutes_per_watt'
 expect_method_refusal interpolate 'interpolate(@rows[0], @rows[1], @rows[1].watts)'
 expect_method_refusal steepest_gain 'steepest_gain(@rows[0], @rows[1])'
 expect_method_refusal steepest_gain 'gain_between(@rows[0], @rows[1], @rows[1].watts)'

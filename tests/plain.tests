@@ -57,6 +57,7 @@ test "runtimes and gains match the plain version" (steps: List<(u8, u8)>, drift:
       for (answer, share) in [(derated, 0.8), (rated, 1.0)] {
         expect is_near(answer.minutes, minutes * share)
         expect (answer.minutes_per_watt_shed is none) == (i == 0)
+        expect answer.gain_holds_down_to_watts == rows.last_where(low => low.watts < watts)?.watts
         if answer.minutes_per_watt_shed is some(gain) { expect is_near(gain, slope * share) }
       }
     }
