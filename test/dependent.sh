@@ -1,0 +1,54 @@
+#!/bin/sh
+# Writes a package that's built on this one, and checks that a site can add it cleanly.
+set -e
+
+package=$PWD
+work=$(mktemp -d)
+trap 'rm -rf "$work"' EXIT
+mkdir -p "$work/planner" "$work/site/src"
+cp package.stet "$work/planner"
+cp package.stet "$work/site"
+
+cd "$work/planner"
+stet add "$package" facilities/autonomy
+cat > planner.stet <<'END'
+pub module
+
+import facilities/autonomy { Datasheet, LoadToKeep, Outage, PlanError }
+
+pub fn minutes(sheet: Datasheet, outage: Outage, watts: F64) -> F64 fails PlanError {
+  autonomy.plan_runtime(sheet, outage, watts).minutes
+}
+
+pub fn minutes_like(sheet: Datasheet, outage: Outage, watts: F64) -> F64 fails PlanError {
+  autonomy.plan_runtime_like(autonomy.runtime, sheet, outage, watts).minutes
+}
+
+pub fn advice(sheet: Datasheet, outage: Outage, target: F64) -> LoadToKeep fails PlanError {
+  autonomy.load_to_keep(sheet, outage, target)
+}
+END
+
+# Each of these exits with 3 if anything that the package calls isn't proved.
+cd "$work/site"
+stet add "$package" facilities/autonomy
+stet add "$work/planner" facilities/planner
+
+cat > src/main.stet <<'END'
+import facilities/autonomy { Datasheet, Outage, Row }
+import facilities/planner
+
+fn main() {
+  sheet = Datasheet.new([
+    Row { watts: 500, minutes: 60 },
+    Row { watts: 1000, minutes: 24 },
+    Row { watts: 2000, minutes: 8 },
+  ])
+
+  outage = Outage { stages: [], celsius: 25, age_months: 0 }
+  Console.print("{planner.minutes(sheet, outage, 500)}")
+}
+END
+stet build
+output=$(tmp/main)
+[ "$output" = 48 ] || { echo "expected 48 minutes, but got '$output'"; exit 1; }
