@@ -179,4 +179,5 @@ The proofs are about the library's arithmetic, with floating-point rounding coun
 - That a plan's runtime in both modes and its load to keep together take under half a second for 10,000 stages (test/long_plan.stet). They take a few milliseconds.
 - Which reason is given when a table's row or a steady load's conditions have several faults.
 - The wording of every refusal, word for word.
+- That a site can add a package of yours that calls any of these functions, with nothing left unproved (test/dependent.sh).
 - That a site's ban stops a build, for a steady load or a plan, that the package's private parts can't be used to get around it, and that a caller can't make or change a `Runtime` or a `PlanRuntime` (test/policy.sh). Derated plans still build under a ban.

@@ -63,8 +63,7 @@ pub fn plan_runtime(sheet: Datasheet, outage: Outage, final_watts: F64) -> PlanR
   claim if fails PlanError(reason) { is_first_plan_fault(reason, sheet, outage, final_watts) }
   claim if succeeds { is_plan_answer(:derated, result, sheet, outage, final_watts) }
 
-  check_plan(sheet, outage, final_watts)
-  plan_answer(:derated, sheet, outage, find_ending(:derated, sheet, outage), final_watts)
+  plan_answer(find_ending(:derated, check_plan(sheet, outage, final_watts)))
 }
 
 // Like `plan_runtime`, but in the mode that `steady` answers in. Pass `nameplate_runtime` to
@@ -97,15 +96,15 @@ pub fn plan_runtime_like(
       and is_plan_answer(sample.mode, result, sheet, outage, final_watts)
   }
 
-  check_plan(sheet, outage, final_watts)
-  mode = agreed_mode(steady, sheet, outage, final_watts)
-  plan_answer(mode, sheet, outage, find_ending(mode, sheet, outage), final_watts)
+  plan = check_plan(sheet, outage, final_watts)
+  plan_answer(find_ending(agreed_mode(steady, plan), plan))
 }
 
 // Asks about every stage, even one that the string never reaches. The first answer sets the mode.
-fn agreed_mode(steady: Steady, sheet: Datasheet, outage: Outage, final_watts: F64) -> Mode
-    fails PlanError {
-  proved require is_plannable(sheet, outage), is_allowed_load(sheet, outage.stages, final_watts)
+fn agreed_mode(steady: Steady, plan: Plan) -> Mode fails PlanError {
+  spec sheet = plan.sheet
+  spec outage = plan.outage
+  spec final_watts = plan.final_watts
 
   claim succeeds == agrees_throughout(steady, sheet, outage, final_watts)
   claim if fails PlanError(reason) {
@@ -117,16 +116,18 @@ fn agreed_mode(steady: Steady, sheet: Datasheet, outage: Outage, final_watts: F6
   }
 
   var mode = Mode.derated
-  for i in 0..outage.stages.size + 1 {
+  for i in 0..plan.outage.stages.size + 1 {
     invariant every j in 0..i { agrees_at(steady, sheet, outage, final_watts, j) }
     invariant i == 0
       or (steady(sheet, outage.at(load_in(outage, final_watts, 0))) returns first
         and first.mode == mode)
 
-    watts = outage.stages.get(i)?.watts else final_watts
-    given = steady(sheet, outage.at(watts)) catch reason { fail as_plan_error(reason, i + 1) }
+    given = steady(plan.sheet, plan.conditions_in(i)) catch reason {
+      fail as_plan_error(reason, i + 1)
+    }
+
     if i == 0 { mode = given.mode }
-    if given.mode != mode or given.minutes != full_minutes(mode, sheet, outage, watts) {
+    if given.mode != mode or given.minutes != full_minutes(mode, plan, i) {
       fail :bad_stage(i + 1, :runtime_differs)
     }
   }
@@ -165,20 +166,33 @@ pub fn load_to_keep(sheet: Datasheet, outage: Outage, target_minutes: F64) -> Lo
   check_temperature_and_age(outage)
   if not is_duration(target_minutes) { fail :invalid_target }
 
-  ending = find_ending(:derated, sheet, outage)
-  match heaviest_lasting(sheet, outage, ending, target_minutes) {
-    some(watts) => :keep(watts, plan_answer(:derated, sheet, outage, ending, watts))
-    none => :falls_short(plan_answer(:derated, sheet, outage, ending, sheet.lightest_watts()))
+  ending = find_ending(:derated, Plan { sheet, outage, final_watts: sheet.lightest_watts() })
+  match heaviest_lasting(ending, target_minutes) {
+    some(watts) => :keep(watts, plan_answer(ending.with_final_load(watts)))
+    none => :falls_short(plan_answer(ending))
   }
 }
 
-fn check_plan(sheet: Datasheet, outage: Outage, final_watts: F64) fails PlanError {
+// A plan that has passed its checks against a table.
+//
+// What the helpers below take for granted is in this type and in Ending. Their guards are proved
+// again when a site adds a package that calls this one, and a `proved require` isn't assumed there.
+type Plan { sheet: read Datasheet, outage: read Outage, final_watts: F64 }
+  claim is_plannable(@sheet, @outage) and is_allowed_load(@sheet, @outage.stages, @final_watts)
+
+// The final stage comes after the timed ones.
+fn Plan.conditions_in(self, index: Size) -> Conditions {
+  @outage.at(@outage.stages.get(index)?.watts else @final_watts)
+}
+
+fn check_plan(sheet: Datasheet, outage: Outage, final_watts: F64) -> Plan fails PlanError {
   check_timed_stages(sheet, outage.stages)
   if stage_fault(sheet, final_watts, none, outage.stages.last()) is some(fault) {
     fail :bad_stage(outage.stages.size + 1, fault)
   }
 
   check_temperature_and_age(outage)
+  Plan { sheet, outage, final_watts }
 }
 
 fn check_timed_stages(sheet: Datasheet, stages: [Stage]) fails PlanError {
@@ -215,84 +229,79 @@ fn check_temperature_and_age(outage: Outage) fails PlanError {
 }
 
 // The stage in which the string runs out, as it begins. The final load has no bearing on this.
-data Ending { index: Size, start_minutes: F64, share_left: F64 }
+type Ending { mode: Mode, plan: Plan, index: Size, start_minutes: F64, share_left: F64 }
+  claim @index == ending_index(@mode, @plan.sheet, @plan.outage, 0)
+  claim identical(@start_minutes, start_of(@plan.outage, @index))
+  claim identical(@share_left, left_before(@mode, @plan.sheet, @plan.outage, @index))
 
 // Each step here rounds the same way as the runtimes move, so a harsher plan can't come out longer.
 // Rearranging the test or the sums, as by carrying minutes in place of a share, can lose that.
-fn find_ending(mode: Mode, sheet: Datasheet, outage: Outage) -> Ending {
-  proved require is_plannable(sheet, outage)
+fn find_ending(mode: Mode, plan: Plan) -> Ending {
+  claim result.mode == mode and identical(result.plan, plan)
 
-  claim is_ending(mode, result, sheet, outage)
-
+  Plan { sheet, outage, .. } = plan
   var start_minutes = 0.0, share_left = 1.0
   for index, stage in outage.stages {
     invariant identical(start_minutes, start_of(outage, index))
     invariant identical(share_left, left_before(mode, sheet, outage, index))
     invariant ending_index(mode, sheet, outage, index) == ending_index(mode, sheet, outage, 0)
 
-    full = full_minutes(mode, sheet, outage, stage.watts)
-    if share_left * full <= stage.minutes { return Ending { index, start_minutes, share_left } }
+    full = full_minutes(mode, plan, index)
+    if share_left * full <= stage.minutes {
+      return Ending { mode, plan, index, start_minutes, share_left }
+    }
+
     start_minutes += stage.minutes
     share_left -= stage.minutes / full
   }
 
-  Ending { index: outage.stages.size, start_minutes, share_left }
+  Ending { mode, plan, index: outage.stages.size, start_minutes, share_left }
 }
 
-fn plan_answer(
-  mode: Mode,
-  sheet: Datasheet,
-  outage: Outage,
-  ending: Ending,
-  final_watts: F64,
-) -> PlanRuntime {
-  proved require is_plannable(sheet, outage), is_allowed_load(sheet, outage.stages, final_watts)
-  proved require is_ending(mode, ending, sheet, outage)
+fn Ending.with_final_load(self, final_watts: F64) -> Ending {
+  require stage_fault(@plan.sheet, final_watts, none, @plan.outage.stages.last()) is none
 
-  claim is_plan_answer(mode, result, sheet, outage, final_watts)
-
-  var shares = List.filled(outage.stages.size + 1, 0.0)
-  for i in 0..ending.index {
-    shares[i] = outage.stages[i].minutes / full_minutes(mode, sheet, outage, outage.stages[i].watts)
-  }
-
-  shares[ending.index] = ending.share_left
-  PlanRuntime {
-    mode,
-    minutes: plan_minutes(mode, sheet, outage, ending, final_watts),
-    runs_out_in_stage: ending.index + 1,
-    shares,
-  }
+  Ending { ..self, plan: Plan { ..@plan, final_watts } }
 }
 
-fn plan_minutes(
-  mode: Mode,
-  sheet: Datasheet,
-  outage: Outage,
-  ending: Ending,
-  final_watts: F64,
-) -> F64 {
-  proved require is_plannable(sheet, outage), is_allowed_load(sheet, outage.stages, final_watts)
-  proved require is_ending(mode, ending, sheet, outage)
+fn plan_answer(ending: Ending) -> PlanRuntime {
+  claim is_plan_answer(
+    ending.mode, result, ending.plan.sheet, ending.plan.outage, ending.plan.final_watts,
+  )
 
-  claim identical(result, stated_minutes(mode, sheet, outage, final_watts))
+  Ending { mode, plan, index, share_left, .. } = ending
+  var shares = List.filled(plan.outage.stages.size + 1, 0.0)
+  for i in 0..index {
+    shares[i] = plan.outage.stages[i].minutes / full_minutes(mode, plan, i)
+  }
 
-  watts = outage.stages.get(ending.index)?.watts else final_watts
-  ending.start_minutes + ending.share_left * full_minutes(mode, sheet, outage, watts)
+  shares[index] = share_left
+  PlanRuntime { mode, minutes: plan_minutes(ending), runs_out_in_stage: index + 1, shares }
+}
+
+fn plan_minutes(ending: Ending) -> F64 {
+  spec plan = ending.plan
+
+  claim identical(result, stated_minutes(ending.mode, plan.sheet, plan.outage, plan.final_watts))
+
+  ending.start_minutes + ending.share_left * full_minutes(ending.mode, ending.plan, ending.index)
 }
 
 // Searches the floats themselves, since a load that was solved for could round to either side of
 // the target, and a level part of the table has many loads that last as long.
-fn heaviest_lasting(sheet: Datasheet, outage: Outage, ending: Ending, target: F64) -> F64? {
-  proved require is_plannable(sheet, outage), is_ending(:derated, ending, sheet, outage)
+fn heaviest_lasting(ending: Ending, target: F64) -> F64? {
+  require ending.mode == :derated
+
+  spec sheet = ending.plan.sheet
+  spec outage = ending.plan.outage
 
   claim if result is some(watts) { is_on_the_edge(watts, sheet, outage, target) }
   claim if result is none { not lasts(sheet, outage, sheet.rows[0].watts, target) }
 
-  lightest = sheet.lightest_watts()
-  heaviest = outage.stages.last()?.watts else sheet.heaviest_watts()
-  if plan_minutes(:derated, sheet, outage, ending, heaviest) >= target { return heaviest }
-  if not (plan_minutes(:derated, sheet, outage, ending, lightest) >= target) { return none }
+  lightest = ending.plan.sheet.lightest_watts()
+  heaviest = ending.plan.outage.stages.last()?.watts else ending.plan.sheet.heaviest_watts()
+  if plan_minutes(ending.with_final_load(heaviest)) >= target { return heaviest }
+  if not (plan_minutes(ending.with_final_load(lightest)) >= target) { return none }
 
   // Positive floats are in the same order as their bits, so this takes at most 63 steps.
   var lasting = lightest.bits(), too_heavy = heaviest.bits()
@@ -304,7 +313,7 @@ fn heaviest_lasting(sheet: Datasheet, outage: Outage, ending: Ending, target: F6
     invariant not lasts(sheet, outage, F64.from_bits(too_heavy), target)
 
     middle = lasting + (too_heavy - lasting) / 2
-    if plan_minutes(:derated, sheet, outage, ending, F64.from_bits(middle)) >= target {
+    if plan_minutes(ending.with_final_load(F64.from_bits(middle))) >= target {
       lasting = middle
     } else {
       too_heavy = middle
@@ -314,13 +323,13 @@ fn heaviest_lasting(sheet: Datasheet, outage: Outage, ending: Ending, target: F6
   F64.from_bits(lasting)
 }
 
-// How long a full string would carry a load.
-fn full_minutes(mode: Mode, sheet: Datasheet, outage: Outage, watts: F64) -> F64 {
-  proved require is_answerable(sheet, outage.at(watts))
+// How long a full string would carry the load of the stage at an index.
+fn full_minutes(mode: Mode, plan: Plan, index: Size) -> F64 {
+  spec watts = load_in(plan.outage, plan.final_watts, index)
 
-  claim identical(result, steady_minutes(mode, sheet, outage, watts))
+  claim identical(result, steady_minutes(mode, plan.sheet, plan.outage, watts))
 
-  answer = runtime_in(mode, sheet, outage.at(watts)) catch _ { never }
+  answer = runtime_in(mode, plan.sheet, plan.conditions_in(index)) catch _ { never }
   answer.minutes
 }
 
@@ -506,12 +515,6 @@ internal spec fn next_float(watts: F64) -> F64 {
   claim if 0.0 < watts < F64.infinity() { watts < result and result.bits() == watts.bits() + 1 }
 
   if 0.0 < watts < F64.infinity() { F64.from_bits(watts.bits() + 1) } else { watts }
-}
-
-spec fn is_ending(mode: Mode, ending: Ending, sheet: Datasheet, outage: Outage) -> Bool {
-  ending.index == ending_index(mode, sheet, outage, 0)
-    and identical(ending.start_minutes, start_of(outage, ending.index))
-    and identical(ending.share_left, left_before(mode, sheet, outage, ending.index))
 }
 
 // How long README.md says that a plan lasts.

@@ -38,8 +38,8 @@ expect_refusal minutes_at plan.stet \
 }'
 
 expect_refusal full_minutes plan.stet \
-  'pub fn Outage.rated(self, sheet: Datasheet) -> PlanRuntime {
-  plan_answer(:nameplate, sheet, self, find_ending(:nameplate, sheet, self), sheet.lightest_watts())
+  'pub fn Outage.rated(self, sheet: Datasheet) -> PlanRuntime fails PlanError {
+  plan_answer(find_ending(:nameplate, check_plan(sheet, self, sheet.lightest_watts())))
 }'
 
 expect_method_refusal() {
