@@ -54,7 +54,6 @@ pub type Runtime {
   // The next lighter row's load. Shedding past it may buy less, or nothing.
   pub readonly gain_holds_down_to_watts: F64?,
 }
-  claim (@gain_holds_down_to_watts is none) == (@minutes_per_watt_shed is none)
 
 // Returns how long the string will carry its load, derated for end of life, temperature and age.
 pub fn runtime(sheet: Datasheet, conditions: Conditions) -> Runtime fails ConditionsError {
@@ -147,6 +146,6 @@ spec fn is_answer(answer: Runtime, sheet: Datasheet, conditions: Conditions, mod
       some(gain) => answer.minutes_per_watt_shed is some(scaled)
         and scaled == gain.minutes_per_watt * share
         and answer.gain_holds_down_to_watts == gain.down_to_watts
-      none => answer.minutes_per_watt_shed is none
+      none => answer.minutes_per_watt_shed is none and answer.gain_holds_down_to_watts is none
     }
 }
