@@ -1,0 +1,49 @@
+#!/bin/sh
+# Builds a site's library for Python, and checks that this package's refusals reach its callers.
+set -e
+
+if ! command -v python3 > /dev/null; then echo "there's no python3" > "$SKIP_FILE"; exit 0; fi
+
+package=$PWD
+site=$(mktemp -d)
+trap 'rm -rf "$site"' EXIT
+cp package.stet "$site"
+cd "$site"
+stet add "$package" facilities/autonomy
+cp package.stet no-policy
+
+cat > ups.stet <<'END'
+import facilities/autonomy { Datasheet, Row, TableError }
+
+export fn check_table(pairs: [(F64, F64)]) fails TableError {
+  _ = Datasheet.new(pairs.map(((watts, minutes)) => Row { watts, minutes }))
+}
+END
+
+cat > caller.py <<'END'
+from stet_ups import RowFault, TableError, check_table
+
+check_table([(500, 60), (1000, 24)])
+try:
+    check_table([(500, 60), (500, 24)])
+except TableError.bad_row as refusal:
+    assert refusal.args == (2, RowFault.load_not_rising), refusal.args
+    assert str(refusal) == (
+        "row 2 of the runtime table is refused: its load isn't above the previous row's"
+    ), refusal
+else:
+    raise SystemExit("the table wasn't refused")
+END
+
+call_from_python() {
+  rm -rf dist unpacked
+  stet build ups.stet --lib python -o dist
+  python3 -m zipfile -e dist/*.whl unpacked
+  PYTHONPATH=unpacked python3 caller.py
+}
+
+call_from_python
+for policy in facilities/autonomy.nameplate_runtime 'other opt-outs'; do
+  { cat no-policy; printf '\nlimits\n  nobody may use %s\n' "$policy"; } > package.stet
+  call_from_python
+done
