@@ -1,5 +1,6 @@
 #!/bin/sh
-# Builds a site's library for Python, and checks that this package's refusals reach its callers.
+# Builds a site's library for Python, and checks that this package's data and refusals reach its
+# callers.
 set -e
 
 if ! command -v python3 > /dev/null; then echo "there's no python3" > "$SKIP_FILE"; exit 0; fi
@@ -19,6 +20,16 @@ export fn check_table(pairs: [(F64, F64)]) fails TableError {
   _ = Datasheet.new(pairs.map(((watts, minutes)) => Row { watts, minutes }))
 }
 END
+
+# Every public type has to cross over, wherever it's declared. These can't, by design: Steady is a
+# function, and the rest are or hold a table or an answer, which a caller mustn't forge.
+types=$(sed -nE 's/^pub (type|data|table) ([A-Za-z]+).*/\2/p' "$package"/*.stet \
+  | grep -vxE 'Datasheet|Runtime|PlanRuntime|LoadToKeep|Steady')
+echo "$types" | grep -qx TableError || { echo "the public types weren't found"; exit 1; }
+for type in $types; do
+  name=$(echo "$type" | tr A-Z a-z)
+  echo "export fn pass_$name(take value: autonomy.$type) -> autonomy.$type { value }" >> ups.stet
+done
 
 cat > caller.py <<'END'
 from stet_ups import RowFault, TableError, check_table
@@ -47,3 +58,14 @@ for policy in facilities/autonomy.nameplate_runtime 'other opt-outs'; do
   { cat no-policy; printf '\nlimits\n  nobody may use %s\n' "$policy"; } > package.stet
   call_from_python
 done
+
+# A ban still stops a library that would give Python a nameplate figure.
+cat >> ups.stet <<'END'
+
+export fn rated(row: Row) -> F64 fails TableError | autonomy.ConditionsError {
+  now = autonomy.Conditions { watts: row.watts, celsius: 25, age_months: 0 }
+  autonomy.nameplate_runtime(Datasheet.new([row]), now).minutes
+}
+END
+if stet build ups.stet --lib python -o dist > build.log 2>&1; then echo "the ban failed"; exit 1; fi
+grep -q 'error: over-limits: .*nameplate_runtime' build.log || { cat build.log; exit 1; }
