@@ -39,6 +39,8 @@ Loads have to strictly increase, and runtimes must never increase. Each load is 
 
 A load outside the table is refused, whether it's too light or too heavy, since any answer would be a guess. When several reasons for a refusal are true, you're given the first in the order that NOTES.md lists.
 
+If you build a library for another language, your `export fn` can take `Row`s and fail with a `TableError`, a `ConditionsError` or a `PlanError`. It can't take or return a `Datasheet` or an answer itself, so copy out the figures that you need.
+
 ## How a runtime is worked out
 Between the two rows that bracket the load, the energy that the string delivers (watts times minutes) is read along a straight line, and divided by the load. On a row, the reading is exactly that row's runtime. The reading is then multiplied by three shares, none of which goes below 0:
 
@@ -180,4 +182,5 @@ The proofs are about the library's arithmetic, with floating-point rounding coun
 - Which reason is given when a table's row or a steady load's conditions have several faults.
 - The wording of every refusal, word for word.
 - That a site can add a package of yours that calls any of these functions, with nothing left unproved (test/dependent.sh).
+- That a site's Python library can pass on rows and refusals, with or without a ban (test/python.sh).
 - That a site's ban stops a build, for a steady load or a plan, that the package's private parts can't be used to get around it, and that a caller can't make or change a `Runtime` or a `PlanRuntime` (test/policy.sh). Derated plans still build under a ban.

@@ -9,10 +9,9 @@ import ./model/derating
 
 part plan
 
-pub type Row = datasheet.Row
+// Only this type is an alias. A site can't pass a private module's type on to another language, and
+// that module has to stay private, since it reads underated runtimes.
 pub type Datasheet = datasheet.Datasheet
-pub type TableError = datasheet.TableError
-pub type RowFault = datasheet.RowFault
 
 // A ban names only `nameplate_runtime`, so nothing that's public may give an underated figure to a
 // caller who hasn't named it.
@@ -24,6 +23,29 @@ claim never uses datasheet.interpolate except [runtime_in]
 claim never uses datasheet.steepest_gain except [runtime_in, datasheet.fault_in]
 
 const absolute_zero_celsius = -273.15
+
+// A new string at 25 °C carries a load of `watts` for `minutes`.
+pub data Row { watts: F64, minutes: F64 }
+
+// Rows are numbered from 1, as a reader of the datasheet counts them.
+pub type TableError = no_rows | bad_row(Int, RowFault)
+
+pub table RowFault | reason: Str {
+  invalid_load     | "its load isn't a finite number above 0"
+  invalid_runtime  | "its runtime isn't a finite number of 0 or more"
+  load_not_rising  | "its load isn't above the previous row's"
+  runtime_rising   | "its runtime is above the previous row's"
+  too_steep        | "the minutes per watt since the previous row are too large for a float"
+}
+
+pub TableError is Shown {
+  fn text(self) -> Text {
+    match self {
+      :no_rows => "the runtime table has no rows"
+      :bad_row(number, fault) => "row {number} of the runtime table is refused: {fault.reason}"
+    }
+  }
+}
 
 // The string's load, the room's temperature and the cells' age.
 pub data Conditions { watts: F64, celsius: F64, age_months: F64 }

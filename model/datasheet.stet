@@ -3,35 +3,13 @@
 // What reads an underated runtime is a function here and not a method, since the package's users
 // can call a Datasheet's methods, and would have a way around a ban on nameplate mode.
 
+import ../autonomy { Row, RowFault, TableError }
 import ./derating { product_falls, share_never_adds }
-
-// A new string at 25 °C carries a load of `watts` for `minutes`.
-pub data Row { watts: F64, minutes: F64 }
 
 // A runtime table that has passed every check.
 pub type Datasheet { pub readonly rows: List<Row> }
   claim @rows.size > 0 and every i in 0..@rows.size { is_good_row(@rows, i) }
   claim is_ordered(@rows)
-
-// Rows are numbered from 1, as a reader of the datasheet counts them.
-pub type TableError = no_rows | bad_row(Int, RowFault)
-
-pub table RowFault | reason: Str {
-  invalid_load     | "its load isn't a finite number above 0"
-  invalid_runtime  | "its runtime isn't a finite number of 0 or more"
-  load_not_rising  | "its load isn't above the previous row's"
-  runtime_rising   | "its runtime is above the previous row's"
-  too_steep        | "the minutes per watt since the previous row are too large for a float"
-}
-
-pub TableError is Shown {
-  fn text(self) -> Text {
-    match self {
-      :no_rows => "the runtime table has no rows"
-      :bad_row(number, fault) => "row {number} of the runtime table is refused: {fault.reason}"
-    }
-  }
-}
 
 // Checks the maker's rows, which go from the lightest load to the heaviest.
 pub fn Datasheet.new(rows: [Row]) -> Datasheet fails TableError {
