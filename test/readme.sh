@@ -1,0 +1,50 @@
+#!/bin/sh
+# Tries README.md's example of which load to keep, since callers copy it.
+set -e
+
+package=$PWD
+site=$(mktemp -d)
+trap 'rm -rf "$site"' EXIT
+mkdir "$site/src"
+cp package.stet "$site"
+cd "$site"
+stet add "$package" facilities/autonomy
+
+# The example's own lines, with any table, outage and target.
+cat > src/advice.stet <<END
+import facilities/autonomy { Datasheet, Outage }
+
+pub fn advise(sheet: Datasheet, outage: Outage, target: F64) {
+$(sed -n '/^  match autonomy.load_to_keep/,/^  }/p' "$package/README.md" \
+  | sed 's/target_minutes: 20/target/')
+}
+END
+
+cat > src/advice.tests <<'END'
+import system { FakeStdout }
+
+import facilities/autonomy { Row }
+
+fn advised_load(sheet: Datasheet, outage: Outage, target: F64) -> F64? {
+  var stdout = FakeStdout.new()
+  with Console = edit stdout { advise(sheet, outage, target) }
+  printed = stdout.out.utf8_lossy()
+  (try (try printed.strip_prefix("keep ")).strip_suffix(" W\n")).to_float()
+}
+
+test "a load is rounded down, but not past the table's lightest" {
+  sheet = Datasheet.new([
+    Row { watts: 37.5, minutes: 600 },
+    Row { watts: 70, minutes: 300 },
+    Row { watts: 120, minutes: 120 },
+  ])
+
+  outage = Outage { stages: [], celsius: 25, age_months: 0 }
+  (target, kept, advised) = each((475.0, 37.866266, 37.5), (400.0, 44.366197, 44.0))
+  expect autonomy.load_to_keep(sheet, outage, target) is :keep(watts, _)
+    and watts.round_to(6) == kept
+  expect advised_load(sheet, outage, target) == advised
+  expect autonomy.plan_runtime(sheet, outage, 37.5).minutes == 480.0
+}
+END
+stet test src/advice.tests
