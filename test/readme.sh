@@ -23,7 +23,7 @@ END
 cat > src/advice.tests <<'END'
 import system { FakeStdout }
 
-import facilities/autonomy { Row }
+import facilities/autonomy { Row, Stage }
 
 fn advised_load(sheet: Datasheet, outage: Outage, target: F64) -> F64? {
   var stdout = FakeStdout.new()
@@ -45,6 +45,29 @@ test "a load is rounded down, but not past the table's lightest" {
     and watts.round_to(6) == kept
   expect advised_load(sheet, outage, target) == advised
   expect autonomy.plan_runtime(sheet, outage, 37.5).minutes == 480.0
+}
+
+// Loads go in sixteenths of a watt, so that rows and stages seldom fall on whole watts.
+test "an advised load is accepted, lasts the target and gives up less than a watt" (
+  first: u8,
+  gap: u8,
+  along: u8,
+  has_stage: Bool,
+) {
+  lightest = (1.0 + F64(first)) / 16.0
+  width = (1.0 + F64(gap)) / 16.0
+  sheet = Datasheet.new([
+    Row { watts: lightest, minutes: 600 },
+    Row { watts: lightest + width, minutes: 120 },
+  ])
+
+  var outage = Outage { stages: [], celsius: 30, age_months: 24 }
+  if has_stage { outage.stages.push(Stage { watts: lightest + width / 2.0, minutes: 10 }) }
+  target = autonomy.plan_runtime(sheet, outage, lightest).minutes * (1.0 - F64(along) / 256.0)
+  watts = advised_load(sheet, outage, target) else panic("the lightest load lasts the target")
+  expect autonomy.plan_runtime(sheet, outage, watts).minutes >= target
+  expect autonomy.load_to_keep(sheet, outage, target) is :keep(kept, _)
+    and kept - 1.0 < watts <= kept
 }
 END
 stet test src/advice.tests
