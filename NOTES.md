@@ -13,7 +13,7 @@ None.
 7. Shedding load is never said to cost me runtime, and what it's said to buy is the slope of the runtime that I was given.
 8. Between two rows, I'm never promised more than the straight line between their runtimes, apart from rounding.
 9. Each gain comes with the load down to which it holds, which is the next lighter row's. Shedding that far buys me at least what I was told, apart from rounding.
-10. A load that I'm told I can keep really lasts the target when I ask about that plan, with rounding counted, and no heavier load that's allowed does.
+10. A load that I'm told I can keep really lasts the target when I ask about that plan, with rounding counted, and no heavier load that's allowed does. It still lasts if I round it down, as far as the table's lightest load.
 11. More load in any stage, a room further from 25 °C or older cells never make a plan last longer, in either mode, however small the step.
 12. A plan lasts no less than its first load would alone, and no longer than its final load would, in the same mode and apart from rounding.
 13. A plan is derated unless I ask for nameplate mode, and its answer is marked with its mode. What load I can keep is always derated.

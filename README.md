@@ -88,7 +88,10 @@ fn main() {
 
   // What load can I keep, to last 20 minutes from the start of the outage?
   match autonomy.load_to_keep(sheet, outage, target_minutes: 20) {
-    :keep(watts, _) => Console.print("keep {watts.floor()} W")  // keep 692 W
+    :keep(watts, _) => {
+      // Round down, but not below the table's lightest load.
+      Console.print("keep {max(watts.floor(), sheet.lightest_watts())} W")  // keep 692 W
+    }
     :falls_short(best) => Console.print("no load lasts: {best.minutes.to_fixed(1)} minutes at best")
   }
 }
@@ -98,7 +101,7 @@ fn main() {
 
 **Adding up shares is an estimate,** which ignores the charge that cells recover under a lighter load. It can also overstate what a part-spent string gives a heavier load, so a plan may only step down.
 
-**What load you can keep.** `:keep` holds the heaviest final load with which the plan lasts at least the target, and that plan's answer. It's for sizing, so it's always derated. The load is inside the table, and no heavier than the last timed stage's. It has nothing to spare, so round it down and never up. If the string runs out in a timed stage but after the target, you get the last timed stage's load, and `runs_out_in_stage` shows that it's never reached. If even the table's lightest load falls short, you get `:falls_short`, with no load, and the plan's answer at that lightest load.
+**What load you can keep.** `:keep` holds the heaviest final load with which the plan lasts at least the target, and that plan's answer. It's for sizing, so it's always derated. The load is inside the table, and no heavier than the last timed stage's. It has nothing to spare, so round it down and never up, but stop at the table's lightest load, since a lighter one is refused. If that's 37.5 W, then 37.87 W rounds to 37.5 W. If the string runs out in a timed stage but after the target, you get the last timed stage's load, and `runs_out_in_stage` shows that it's never reached. If even the table's lightest load falls short, you get `:falls_short`, with no load, and the plan's answer at that lightest load.
 
 Nothing is rounded before it's compared. So a stage or a target that ends just as the string does on paper may fall on either side.
 
@@ -160,6 +163,7 @@ The proofs are about the library's arithmetic, with floating-point rounding coun
 
 **Every plan of a realistic size.** That means no runtime in the table above 10^50 minutes, and no stage shorter than 10^-50 minutes.
 - No allowed load that's heavier than the one you're told to keep lasts the target. If you're told `:falls_short`, no allowed load lasts it.
+- Any load from the table's lightest up to the one you're told to keep is allowed, and lasts the target.
 - A plan's derated minutes are never above its nameplate minutes.
 - In both modes, more load in any stage, a room further from 25 °C or older cells never make a plan last longer, however small the step.
 - In both modes, a plan lasts no less than its first load would alone, and no longer than its final load would. Rounding may add or take one part in 10^14 for each timed stage. This rule is proved for runtimes up to 10^20 minutes, and up to a billion stages of at least 10^-20 minutes each.
@@ -176,7 +180,8 @@ The proofs are about the library's arithmetic, with floating-point rounding coun
 - That the reading between two rows is the energy's straight line divided by the load, and that the gain is its slope. The code and its claims use a rearranged formula, which tests/plain.tests compares with those words.
 - That a derated runtime doesn't outlast a new string whose runtime falls as a power of its load, for powers from 1 to 1.5 and rows up to four times the load apart.
 - That a row is refused as `:too_steep` only if its gain per watt really is too large for a float, which no table of real sizes comes near.
-- The four rules for plans of a realistic size, beyond the sizes that they're proved for. They're tested from the smallest float to the largest.
+- The rules for plans of a realistic size, beyond the sizes that they're proved for. They're tested from the smallest float to the largest.
+- That the example above rounds a kept load to one that's allowed and lasts the target (test/readme.sh).
 - That a plan's shares are each from 0 to 1, and add up to 1 apart from rounding.
 - That a plan's runtime in both modes and its load to keep together take under half a second for 10,000 stages (test/long_plan.stet). They take a few milliseconds.
 - Which reason is given when a table's row or a steady load's conditions have several faults.

@@ -128,6 +128,21 @@ pub proof fn kept_load_lasts(sheet: Datasheet, outage: Outage, target: F64) {
   }
 }
 
+// A kept load can be rounded down, as far as the table's lightest.
+pub proof fn rounded_load_lasts(sheet: Datasheet, outage: Outage, target: F64, watts: F64) {
+  require is_real_plan(sheet, outage, sheet.rows[0].watts), 0.0 < target < F64.infinity()
+
+  claim if load_to_keep(sheet, outage, target) is :keep(kept, _)
+      and sheet.rows[0].watts <= watts <= kept {
+    plan_runtime(sheet, outage, watts).minutes >= target
+  }
+
+  if load_to_keep(sheet, outage, target) returns :keep(kept, _)
+      and sheet.rows[0].watts <= watts <= kept {
+    lighter_load_lasts(sheet, outage, target, watts, kept)
+  }
+}
+
 // A final load that would last the target is never withheld, nor passed over for a lighter one.
 pub proof fn no_heavier_load_lasts(sheet: Datasheet, outage: Outage, target: F64, watts: F64) {
   require is_real_plan(sheet, outage, watts), 0.0 < target < F64.infinity()

@@ -37,6 +37,7 @@ fn expect_heaviest_load(sheet: Datasheet, outage: Outage, target: F64) {
     :keep(watts, answer) => {
       expect identical_answers(answer, autonomy.plan_runtime(sheet, outage, watts))
       expect answer.minutes >= target
+      expect lasts(:derated, sheet, outage, max(watts.floor(), sheet.lightest_watts())) >= target
       heaviest = limit(sheet, outage, outage.stages.size)
       for heavier in [up(watts), up(up(watts)), watts * 1.001, heaviest] {
         if watts < heavier <= heaviest { expect lasts(:derated, sheet, outage, heavier) < target }
