@@ -55,7 +55,7 @@ Between the two rows that bracket the load, the energy that the string delivers 
 - Age and end of life both count, so an old string is derated for wear twice, and nameplate mode skips only end of life.
 - An extreme room or a very old string is answered at the same rates, though real cells may have failed by then. A string that's rated for 60 minutes gets 22 at 70 °C.
 
-**Pass in every row that the maker gives.** A runtime between rows is an estimate, and can be a little above the maker's own figure, or more where the rows are far apart. Without its middle row, the example's table gives a new string 25.3 minutes at 1000 W (20.3 derated), where that row says 24.
+**Pass in every row that the maker gives.** A runtime between rows is an estimate, and can be a little above the maker's own figure, or more where the rows are far apart. Without its middle row, the example's table gives a new string 25.3 minutes at 1000 W (20.3 derated), where that row says 24. Rows that are more than four times the load apart can use up the whole end-of-life margin. With only 100 W for 600 minutes and 2000 W for 8, the derated runtime at 1000 W is 31.3 minutes, where a new string whose runtime falls as a power of its load would give 21.7.
 
 `minutes_per_watt_shed` is the slope of the runtime at the load, toward lighter loads, and is derated as the runtime is. On a row it comes from that row and the next lighter one, and at the table's lightest load it's none. It grows as load is shed, as far as the next lighter row.
 

@@ -77,6 +77,14 @@ test "a derated runtime never outlasts a new string" (size: u16, sag: u8, gap: u
   expect autonomy.runtime(sheet, at(unseen.watts)).minutes <= unseen.minutes
 }
 
+test "rows that are further apart can use up the whole end-of-life margin" {
+  (lighter, heavier) = (Row { watts: 100.0, minutes: 600.0 }, Row { watts: 2000.0, minutes: 8.0 })
+  exponent = (lighter.minutes / heavier.minutes).ln() / (heavier.watts / lighter.watts).ln()
+  expect by_power_law(lighter, exponent, 1000.0).minutes.to_fixed(1) == "21.7"
+  sheet = Datasheet.new([lighter, heavier])
+  expect autonomy.runtime(sheet, at(1000.0)).minutes.to_fixed(1) == "31.3"
+}
+
 fn by_power_law(known: Row, exponent: F64, watts: F64) -> Row {
   Row { watts, minutes: known.minutes * (known.watts / watts).pow(exponent) }
 }
