@@ -242,6 +242,7 @@ fn find_ending(mode: Mode, plan: Plan) -> Ending {
   Plan { sheet, outage, .. } = plan
   var start_minutes = 0.0, share_left = 1.0
   for index, stage in outage.stages {
+    // The string reaches this stage, at the time and with the share that README.md's steps give.
     invariant identical(start_minutes, start_of(outage, index))
     invariant identical(share_left, left_before(mode, sheet, outage, index))
     invariant ending_index(mode, sheet, outage, index) == ending_index(mode, sheet, outage, 0)
