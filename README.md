@@ -125,7 +125,7 @@ The function that you pass chooses the mode, so `autonomy.runtime` gives a derat
 - it refuses the load, and then you get its reason; or
 - its answer has another mode, or minutes that aren't exactly the library's own for that load. That stage's fault is `:runtime_differs`.
 
-So **a site's margin goes on the stages' loads,** the final one too, and not in the function. To add 25% to a stage of 1600 W, plan for 2000 W.
+So **a site's margin goes on the stages' loads,** the final one too, and not in the function. To add 25% to a stage of 1600 W, plan for 2000 W. A load that you're told to keep has no margin taken off it.
 
 To ban nameplate mode, for steady loads and plans alike, put this in your project's package.stet. A program that calls `nameplate_runtime`, or passes it, then won't build:
 
@@ -181,11 +181,12 @@ The proofs are about the library's arithmetic, with floating-point rounding coun
 - That a derated runtime doesn't outlast a new string whose runtime falls as a power of its load, for powers from 1 to 1.5 and rows up to four times the load apart.
 - That a row is refused as `:too_steep` only if its gain per watt really is too large for a float, which no table of real sizes comes near.
 - The rules for plans of a realistic size, beyond the sizes that they're proved for. They're tested from the smallest float to the largest.
-- That the example above rounds a kept load to one that's allowed and lasts the target (test/readme.sh).
+- That the example of a staged plan rounds a kept load to one that's allowed and lasts the target (test/readme.sh).
 - That a plan's shares are each from 0 to 1, and add up to 1 apart from rounding.
 - That a plan's runtime in both modes and its load to keep together take under half a second for 10,000 stages (test/long_plan.stet). They take a few milliseconds.
 - Which reason is given when a table's row or a steady load's conditions have several faults.
 - The wording of every refusal, word for word.
+- That a site's release works with `must not panic`, for a steady load, as described above (test/panic_rule.sh).
 - That a site can add a package of yours that calls any of these functions, with nothing left unproved (test/dependent.sh).
 - That a site's Python library can pass on rows and refusals, with or without a ban (test/python.sh).
 - That a site's ban stops a build, for a steady load or a plan, that the package's private parts can't be used to get around it, and that a caller can't make or change a `Runtime` or a `PlanRuntime` (test/policy.sh). Derated plans still build under a ban.
