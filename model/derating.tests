@@ -1,15 +1,13 @@
-fn is_near(a: F64, b: F64) -> Bool { (a - b).abs() < 1e-12 }
-
 test "each degree from 25 °C takes 1.2%, in either direction" {
   expect temperature_share(25.0) == 1.0
-  expect is_near(temperature_share(each(15.0, 35.0)), 0.88)
-  expect is_near(temperature_share(each(0.0, 50.0)), 0.7)
+  expect temperature_share(each(15.0, 35.0)).is_near(0.88, 1e-15)
+  expect temperature_share(each(0.0, 50.0)).is_near(0.7, 1e-15)
 }
 
 test "each month takes 0.3%" {
   expect age_share(0.0) == 1.0
-  expect is_near(age_share(0.5), 0.9985)
-  expect is_near(age_share(60.0), 0.82)
+  expect age_share(0.5).is_near(0.9985, 1e-15)
+  expect age_share(60.0).is_near(0.82, 1e-15)
 }
 
 test "a share runs out, and never goes below zero" {

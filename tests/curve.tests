@@ -1,16 +1,8 @@
 // Checks the runtimes that are read between a table's rows.
 
-import autonomy { Conditions, Datasheet, Row, Runtime }
+import autonomy { Datasheet, Row, Runtime }
 
-const makers_rows: List<Row> = [
-  Row { watts: 500.0, minutes: 60.0 },
-  Row { watts: 1000.0, minutes: 24.0 },
-  Row { watts: 2000.0, minutes: 8.0 },
-]
-
-fn at(watts: F64, celsius: F64 = 25.0, age_months: F64 = 0.0) -> Conditions {
-  Conditions { watts, celsius, age_months }
-}
+import ./helpers { at, table_a, table_to_zero }
 
 // The minutes and the gain, to six places.
 fn figures(answer: Runtime) -> Text {
@@ -19,27 +11,27 @@ fn figures(answer: Runtime) -> Text {
 }
 
 test "a row that's left out gets a derated runtime below the maker's figure" {
-  sheet = Datasheet.new([makers_rows[0], makers_rows[2]])
+  sheet = Datasheet.new([table_a().rows[0], table_a().rows[2]])
   expect autonomy.runtime(sheet, at(1000.0)).minutes < 24.0
   expect figures(autonomy.runtime(sheet, at(1000.0))) == "20.266667 0.027733"
   expect figures(autonomy.nameplate_runtime(sheet, at(1000.0))) == "25.333333 0.034667"
 }
 
 test "halfway between two rows, the energy is halfway between theirs" {
-  sheet = Datasheet.new(makers_rows)
+  sheet = table_a()
   expect figures(autonomy.nameplate_runtime(sheet, at(1500.0))) == "13.333333 0.014222"
   expect figures(autonomy.runtime(sheet, at(1500.0))) == "10.666667 0.011378"
 }
 
 test "the curve and its gain are derated alike" {
-  sheet = Datasheet.new(makers_rows)
+  sheet = table_a()
   expect figures(autonomy.runtime(sheet, at(750.0, 30.0, 24.0))) == "25.122816 0.044663"
   expect figures(autonomy.nameplate_runtime(sheet, at(750.0, 30.0, 24.0))) == "31.403520 0.055828"
   expect figures(autonomy.runtime(sheet, at(500.0, 70.0))) == "22.080000 none"
 }
 
 test "a row gets its own runtime, and the gain toward the next lighter row" {
-  sheet = Datasheet.new(makers_rows)
+  sheet = table_a()
   middle = autonomy.nameplate_runtime(sheet, at(1000.0))
   expect middle.minutes == 24.0 and figures(middle) == "24.000000 0.036000"
   lightest = autonomy.nameplate_runtime(sheet, at(500.0))
@@ -47,18 +39,13 @@ test "a row gets its own runtime, and the gain toward the next lighter row" {
 }
 
 test "shedding 400 W buys more than the 2.56 minutes that were promised" {
-  sheet = Datasheet.new(makers_rows)
+  sheet = table_a()
   expect figures(autonomy.runtime(sheet, at(2000.0))) == "6.400000 0.006400"
   expect autonomy.runtime(sheet, at(1600.0)).minutes.to_fixed(6) == "9.600000"
 }
 
 test "a table may stay level, and then fall to nothing" {
-  sheet = Datasheet.new([
-    Row { watts: 100.0, minutes: 30.0 },
-    Row { watts: 200.0, minutes: 30.0 },
-    Row { watts: 400.0, minutes: 0.0 },
-  ])
-
+  sheet = table_to_zero()
   level = autonomy.nameplate_runtime(sheet, at(150.0))
   expect level.minutes == 30.0 and level.minutes_per_watt_shed == 0.0
   expect figures(autonomy.nameplate_runtime(sheet, at(250.0))) == "18.000000 0.192000"
@@ -87,4 +74,21 @@ test "rows that are further apart can use up the whole end-of-life margin" {
 
 fn by_power_law(known: Row, exponent: F64, watts: F64) -> Row {
   Row { watts, minutes: known.minutes * (known.watts / watts).pow(exponent) }
+}
+
+test "a table of 100,000 rows is read at every row" {
+  rows = List.filled_by(100_000, i => Row { watts: F64(i + 1), minutes: 1e6 / F64(i + 1) })
+  sheet = Datasheet.new(rows)
+  for row in rows {
+    expect autonomy.runtime(sheet, at(row.watts)).minutes == row.minutes * 0.8
+  }
+}
+
+test "the largest numbers don't overflow" {
+  top = F64.max_value()
+  sheet = Datasheet.new([Row { watts: 2.0, minutes: top }, Row { watts: 8.0, minutes: 0.0 }])
+  watts = F64.from_bits(F64(2.0).bits() + 1)
+  answer = autonomy.nameplate_runtime(sheet, at(watts))
+  expect answer.minutes.is_near(top, 1e-9 * top)
+  expect answer.minutes_per_watt_shed is some(gain) and gain.is_near(top / 1.5, 1e-9 * (top / 1.5))
 }

@@ -1,8 +1,8 @@
 // Checks which final load a plan can keep.
 
-import autonomy { Datasheet, Outage, Row }
+import autonomy { Datasheet, Outage }
 
-import ./plans { after, rounded, summary, table_a }
+import ./helpers { after, rounded, summary, table_a, table_of_one_row, table_to_zero, usual_stages }
 
 fn advice(outage: Outage, target: F64, sheet: Datasheet = table_a()) -> Text {
   match autonomy.load_to_keep(sheet, outage, target) {
@@ -22,19 +22,19 @@ test "the load stays inside the table" {
 }
 
 test "the target counts from the start of the outage" {
-  expect advice(after([(2000.0, 2.0), (1000.0, 6.0)]), 20.0)
+  expect advice(after(usual_stages), 20.0)
     == "692.307692 W: 20 minutes, stage 3, shares 0.3125 0.3125 0.375"
 }
 
 test "the load is no heavier than the last timed stage's" {
-  expect advice(after([(2000.0, 2.0), (1000.0, 6.0)]), each(10.0, 7.0))
+  expect advice(after(usual_stages), each(10.0, 7.0))
     == "1000 W: 15.2 minutes, stage 3, shares 0.3125 0.3125 0.375"
 }
 
 test "when the lightest load falls short, there's no load, but its answer is given" {
   expect advice(after([]), each(50.0, 48.00000000000001))
     == "no load: 48 minutes, stage 1, shares 1"
-  expect advice(after([(2000.0, 2.0), (1000.0, 6.0)]), 30.0)
+  expect advice(after(usual_stages), 30.0)
     == "no load: 26 minutes, stage 3, shares 0.3125 0.3125 0.375"
   expect advice(after([], 120.0), 5e-324) == "no load: 0 minutes, stage 1, shares 1"
 }
@@ -46,18 +46,13 @@ test "if the string runs out in a timed stage, either every final load will do o
 }
 
 test "a level part of the table gives its heavy end" {
-  sheet = Datasheet.new([
-    Row { watts: 100.0, minutes: 30.0 },
-    Row { watts: 200.0, minutes: 30.0 },
-    Row { watts: 400.0, minutes: 0.0 },
-  ])
-
+  sheet = table_to_zero()
   expect advice(after([]), 24.0, sheet) == "200 W: 24 minutes, stage 1, shares 1"
   expect advice(after([]), 12.0, sheet) == "266.666667 W: 12 minutes, stage 1, shares 1"
 }
 
 test "a table of one row gives its load or none" {
-  sheet = Datasheet.new([Row { watts: 100.0, minutes: 30.0 }])
+  sheet = table_of_one_row()
   expect advice(after([(100.0, 6.0)]), 24.0, sheet)
     == "100 W: 24 minutes, stage 2, shares 0.25 0.75"
   expect advice(after([]), 25.0, sheet) == "no load: 24 minutes, stage 1, shares 1"

@@ -2,7 +2,7 @@
 
 import autonomy { Conditions, ConditionsError, Datasheet, Outage, PlanError, Runtime, Steady }
 
-import ./plans { after, summary, table_a, table_b }
+import ./helpers { after, at, outside, summary, table_a, table_b, usual_stages }
 
 fn with_margin(sheet: Datasheet, now: Conditions) -> Runtime fails ConditionsError {
   autonomy.runtime(sheet, Conditions { ..now, watts: now.watts * 1.25 })
@@ -14,7 +14,6 @@ fn outcome(steady: Steady, outage: Outage, final_watts: F64, sheet: Datasheet = 
 }
 
 const not_own = "the runtime given for its load isn't the library's own in the plan's mode"
-const outside = "the load is outside the runtime table, which goes from 500 W to 2000 W"
 
 test "a function that adds a margin to the load has its plan refused" {
   (outage, watts) = each((after([]), 1600.0), (after([(1600.0, 2.0), (800.0, 6.0)]), 500.0))
@@ -27,8 +26,7 @@ test "a load that the function refuses is refused by its stage's number" {
 }
 
 test "a function that answers about another load has its plan refused" {
-  lightest = Conditions { watts: 500.0, celsius: 25.0, age_months: 0.0 }
-  expect outcome((sheet, _) => autonomy.runtime(sheet, lightest), after([(1500.0, 4.0)]), 750.0)
+  expect outcome((sheet, _) => autonomy.runtime(sheet, at(500.0)), after([(1500.0, 4.0)]), 750.0)
     == "stage 1 of the plan is refused: {not_own}"
 }
 
@@ -77,7 +75,7 @@ test "a function is accepted where its runtimes are the library's own" {
   expect outcome(with_margin, after([(160.0, 10.0)]), 120.0, table_b())
     == "derated, 192 minutes, stage 2, shares 0.052083 0.947917"
 
-  outage = after([(2000.0, 2.0), (1000.0, 6.0)])
+  outage = after(usual_stages)
   expect outcome(autonomy.nameplate_runtime, outage, 500.0)
     == "nameplate, 38 minutes, stage 3, shares 0.25 0.25 0.5"
   expect outcome(autonomy.runtime, outage, 500.0)

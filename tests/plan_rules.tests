@@ -1,30 +1,19 @@
 // Tries the rules that every plan has to keep, where rounding is likeliest to break them: on steps
 // of one float, on stages that end just as the string does, and on tables of any size.
 
-import autonomy { Conditions, Datasheet, Mode, Outage, PlanRuntime, Row, Stage }
+import autonomy { Datasheet, Mode, Outage, PlanRuntime, Row, Stage }
 
-import ./plans { table_a }
+import ./helpers { answer_in, at, plan_in, table_a }
 
 fn up(x: F64) -> F64 { x.nextafter(F64.infinity()) }
 fn down(x: F64) -> F64 { x.nextafter(-F64.infinity()) }
 
-fn plan(mode: Mode, sheet: Datasheet, outage: Outage, final_watts: F64) -> PlanRuntime {
-  match mode {
-    :derated => autonomy.plan_runtime(sheet, outage, final_watts)
-    :nameplate => autonomy.plan_runtime_like(autonomy.nameplate_runtime, sheet, outage, final_watts)
-  }
-}
-
-fn lasts(mode: Mode, sheet: Datasheet, outage: Outage, final_watts: F64) -> F64 {
-  plan(mode, sheet, outage, final_watts).minutes
+fn plan_minutes(mode: Mode, sheet: Datasheet, outage: Outage, final_watts: F64) -> F64 {
+  plan_in(mode, sheet, outage, final_watts).minutes
 }
 
 fn alone(mode: Mode, sheet: Datasheet, outage: Outage, watts: F64) -> F64 {
-  now = Conditions { watts, celsius: outage.celsius, age_months: outage.age_months }
-  match mode {
-    :derated => autonomy.runtime(sheet, now).minutes
-    :nameplate => autonomy.nameplate_runtime(sheet, now).minutes
-  }
+  answer_in(mode, sheet, at(watts, outage.celsius, outage.age_months)).minutes
 }
 
 // The heaviest load that the stage at an index may have.
@@ -37,10 +26,13 @@ fn expect_heaviest_load(sheet: Datasheet, outage: Outage, target: F64) {
     :keep(watts, answer) => {
       expect identical_answers(answer, autonomy.plan_runtime(sheet, outage, watts))
       expect answer.minutes >= target
-      expect lasts(:derated, sheet, outage, max(watts.floor(), sheet.lightest_watts())) >= target
+      expect plan_minutes(:derated, sheet, outage, max(watts.floor(), sheet.lightest_watts()))
+        >= target
       heaviest = limit(sheet, outage, outage.stages.size)
       for heavier in [up(watts), up(up(watts)), watts * 1.001, heaviest] {
-        if watts < heavier <= heaviest { expect lasts(:derated, sheet, outage, heavier) < target }
+        if watts < heavier <= heaviest {
+          expect plan_minutes(:derated, sheet, outage, heavier) < target
+        }
       }
     }
     :falls_short(answer) => {
@@ -56,22 +48,22 @@ fn identical_answers(a: PlanRuntime, b: PlanRuntime) -> Bool {
 }
 
 fn expect_harsher_is_shorter(mode: Mode, sheet: Datasheet, outage: Outage, final_watts: F64) {
-  minutes = lasts(mode, sheet, outage, final_watts)
+  minutes = plan_minutes(mode, sheet, outage, final_watts)
   celsius = if outage.celsius < 25.0 { down(outage.celsius) } else { up(outage.celsius) }
-  expect lasts(mode, sheet, Outage { ..outage, celsius }, final_watts) <= minutes
+  expect plan_minutes(mode, sheet, Outage { ..outage, celsius }, final_watts) <= minutes
   for age_months in [up(outage.age_months), outage.age_months + 1e-13] {
-    expect lasts(mode, sheet, Outage { ..outage, age_months }, final_watts) <= minutes
+    expect plan_minutes(mode, sheet, Outage { ..outage, age_months }, final_watts) <= minutes
   }
 
   if final_watts < limit(sheet, outage, outage.stages.size) {
-    expect lasts(mode, sheet, outage, up(final_watts)) <= minutes
+    expect plan_minutes(mode, sheet, outage, up(final_watts)) <= minutes
   }
 
   for i, stage in outage.stages {
     for watts in [min(up(stage.watts), limit(sheet, outage, i)), limit(sheet, outage, i)] {
       var heavier = copy outage
       heavier.stages[i].watts = watts
-      expect lasts(mode, sheet, heavier, final_watts) <= minutes
+      expect plan_minutes(mode, sheet, heavier, final_watts) <= minutes
     }
   }
 }
@@ -80,15 +72,15 @@ fn expect_harsher_is_shorter(mode: Mode, sheet: Datasheet, outage: Outage, final
 fn is_at_most(a: F64, b: F64) -> Bool { a - b <= 1e-14 * b + 1e-322 }
 
 fn expect_rules_kept(mode: Mode, sheet: Datasheet, outage: Outage, final_watts: F64) {
-  answer = plan(mode, sheet, outage, final_watts)
+  answer = plan_in(mode, sheet, outage, final_watts)
   expect answer.shares.all(share => 0.0 <= share <= 1.0) and answer.shares.sum().is_near(1.0, 1e-14)
 
   first_watts = outage.stages.first()?.watts else final_watts
   expect is_at_most(alone(mode, sheet, outage, first_watts), answer.minutes)
   expect is_at_most(answer.minutes, alone(mode, sheet, outage, final_watts))
 
-  expect lasts(:derated, sheet, outage, final_watts)
-    <= lasts(:nameplate, sheet, outage, final_watts)
+  expect plan_minutes(:derated, sheet, outage, final_watts)
+    <= plan_minutes(:nameplate, sheet, outage, final_watts)
   expect_harsher_is_shorter(mode, sheet, outage, final_watts)
   for target in [answer.minutes / 3.0, down(answer.minutes), answer.minutes, up(answer.minutes)] {
     if target > 0.0 { expect_heaviest_load(sheet, outage, target) }
@@ -99,7 +91,7 @@ fn expect_rules_kept(mode: Mode, sheet: Datasheet, outage: Outage, final_watts: 
 fn expect_rules_kept_at_ties(mode: Mode, sheet: Datasheet, outage: Outage, watts: F64) {
   expect_rules_kept(mode, sheet, outage, watts)
 
-  share_left = plan(mode, sheet, outage, watts).shares[outage.stages.size]
+  share_left = plan_in(mode, sheet, outage, watts).shares[outage.stages.size]
   tie = share_left * alone(mode, sheet, outage, watts)
   for minutes in [down(tie), tie, up(tie)].filter(length => length > 0.0) {
     longer = Outage { ..outage, stages: outage.stages + [Stage { watts, minutes }] }

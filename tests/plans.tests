@@ -1,86 +1,46 @@
 // Checks how long a staged plan lasts, and which plans are refused.
 
-import autonomy { Conditions, Datasheet, Outage, PlanRuntime, Row, Stage }
+import autonomy
 
-// Its runtimes derate to 48, 19.2 and 6.4 minutes.
-pub fn table_a() -> Datasheet {
-  Datasheet.new([
-    Row { watts: 500.0, minutes: 60.0 },
-    Row { watts: 1000.0, minutes: 24.0 },
-    Row { watts: 2000.0, minutes: 8.0 },
-  ])
-}
-
-// Its maker caps the runtimes, so it's level up to 200 W.
-pub fn table_b() -> Datasheet {
-  Datasheet.new([
-    Row { watts: 100.0, minutes: 240.0 },
-    Row { watts: 200.0, minutes: 240.0 },
-    Row { watts: 400.0, minutes: 90.0 },
-    Row { watts: 800.0, minutes: 30.0 },
-  ])
-}
-
-// Takes each timed stage's watts and minutes.
-pub fn after(stages: [(F64, F64)], celsius: F64 = 25.0, age_months: F64 = 0.0) -> Outage {
-  Outage { stages: stages.map(((watts, minutes)) => Stage { watts, minutes }), celsius, age_months }
-}
-
-pub fn rounded(figure: F64) -> Text { "{figure.round_to(6)}" }
-
-pub fn summary(answer: PlanRuntime) -> Text {
-  shares = answer.shares.map(rounded).join(" ")
-  "{rounded(answer.minutes)} minutes, stage {answer.runs_out_in_stage}, shares {shares}"
-}
-
-fn lasts(outage: Outage, final_watts: F64) -> Text {
-  summary(autonomy.plan_runtime(table_a(), outage, final_watts))
-}
+import ./helpers { after, at, lasts, outside, plan_refusal, table_a, usual_stages }
 
 test "each stage uses its share, and the final load gets the rest" {
-  expect lasts(after([(2000.0, 2.0), (1000.0, 6.0)]), 500.0)
+  expect lasts(:derated, after(usual_stages), 500.0)
     == "26 minutes, stage 3, shares 0.3125 0.3125 0.375"
-  expect lasts(after([(1500.0, 4.0)]), 750.0) == "22 minutes, stage 2, shares 0.375 0.625"
+  expect lasts(:derated, after([(1500.0, 4.0)]), 750.0) == "22 minutes, stage 2, shares 0.375 0.625"
 }
 
 test "the temperature and the age apply to every stage" {
-  expect lasts(after([(2000.0, 2.0), (1000.0, 6.0)], 30.0, 24.0), 500.0)
+  expect lasts(:derated, after(usual_stages, 30.0, 24.0), 500.0)
     == "19.87136 minutes, stage 3, shares 0.35824 0.35824 0.28352"
 }
 
 test "a string with no runtime runs out at once" {
-  expect lasts(after([(2000.0, 2.0), (1000.0, 6.0)], 120.0), 500.0)
-    == "0 minutes, stage 1, shares 1 0 0"
+  expect lasts(:derated, after(usual_stages, 120.0), 500.0) == "0 minutes, stage 1, shares 1 0 0"
 }
 
 test "the string can run out in a timed stage, and later ones use nothing" {
-  expect lasts(after([(2000.0, 4.0), (1000.0, 10.0)]), 500.0)
+  expect lasts(:derated, after([(2000.0, 4.0), (1000.0, 10.0)]), 500.0)
     == "11.2 minutes, stage 2, shares 0.625 0.375 0"
 }
 
 test "a stage that uses exactly what's left is the one where the string runs out" {
-  expect lasts(after([(500.0, 48.0)]), 500.0) == "48 minutes, stage 1, shares 1 0"
-  expect lasts(after([(500.0, 47.99999999999999)]), 500.0) == "48 minutes, stage 2, shares 1 0"
+  expect lasts(:derated, after([(500.0, 48.0)]), 500.0) == "48 minutes, stage 1, shares 1 0"
+  expect lasts(:derated, after([(500.0, 47.99999999999999)]), 500.0)
+    == "48 minutes, stage 2, shares 1 0"
 }
 
 test "with no timed stages, a plan lasts exactly the derated runtime" {
-  expect lasts(after([], 30.0, 24.0), 750.0) == "25.122816 minutes, stage 1, shares 1"
+  expect lasts(:derated, after([], 30.0, 24.0), 750.0) == "25.122816 minutes, stage 1, shares 1"
 
   watts = each(500.0, 750.0, 1234.5, 2000.0)
-  steady = autonomy.runtime(table_a(), Conditions { watts, celsius: 30.0, age_months: 24.0 })
+  steady = autonomy.runtime(table_a(), at(watts, 30.0, 24.0))
   expect autonomy.plan_runtime(table_a(), after([], 30.0, 24.0), watts).minutes == steady.minutes
 }
 
 test "a plan's answer is marked as derated" {
   expect autonomy.plan_runtime(table_a(), after([(1500.0, 4.0)]), 750.0).mode == :derated
 }
-
-fn refusal(outage: Outage, final_watts: F64) -> Text {
-  _ = autonomy.plan_runtime(table_a(), outage, final_watts) catch e { return "{e}" }
-  "not refused"
-}
-
-const outside = "the load is outside the runtime table, which goes from 500 W to 2000 W"
 
 test "a load outside the table is refused, even in a stage that's never reached" {
   expect autonomy.plan_runtime(table_a(), after([(2000.0, 100.0)]), 400.0) fails :bad_stage(
@@ -89,24 +49,25 @@ test "a load outside the table is refused, even in a stage that's never reached"
   ) and (lightest, heaviest) == (500.0, 2000.0)
 
   watts = each(499.999, 2000.001, 0.0, -1.0, F64.infinity(), F64.nan())
-  expect refusal(after([]), watts) == "stage 1 of the plan is refused: {outside}"
-  expect refusal(after([(2000.0, 100.0), (watts, 1.0)]), 500.0)
+  expect plan_refusal(:derated, after([]), watts) == "stage 1 of the plan is refused: {outside}"
+  expect plan_refusal(:derated, after([(2000.0, 100.0), (watts, 1.0)]), 500.0)
     == "stage 2 of the plan is refused: {outside}"
 }
 
 test "a stage has to have a real length" {
   minutes = each(0.0, -0.0, -1.0, F64.infinity(), F64.nan())
-  expect refusal(after([(2000.0, 100.0), (1000.0, minutes)]), 500.0)
+  expect plan_refusal(:derated, after([(2000.0, 100.0), (1000.0, minutes)]), 500.0)
     == "stage 2 of the plan is refused: its length isn't a finite number of minutes above 0"
-  expect refusal(after([(2000.0, 5e-324), (1000.0, F64.max_value())]), 500.0) == "not refused"
+  expect plan_refusal(:derated, after([(2000.0, 5e-324), (1000.0, F64.max_value())]), 500.0)
+    == "not refused"
 }
 
 test "a plan may only step down, or stay level" {
   watts = each(1500.0, 1000.0000000000001)
   rising = "stage 2 of the plan is refused: its load is above the previous stage's"
-  expect refusal(after([(1000.0, 5.0)]), watts) == rising
-  expect refusal(after([(1000.0, 5.0), (watts, 5.0)]), 500.0) == rising
-  expect refusal(after([(1000.0, 5.0), (1000.0, 5.0)]), 1000.0) == "not refused"
+  expect plan_refusal(:derated, after([(1000.0, 5.0)]), watts) == rising
+  expect plan_refusal(:derated, after([(1000.0, 5.0), (watts, 5.0)]), 500.0) == rising
+  expect plan_refusal(:derated, after([(1000.0, 5.0), (1000.0, 5.0)]), 1000.0) == "not refused"
 }
 
 test "the first bad stage is refused for the first of its faults" {
@@ -128,8 +89,12 @@ test "after the stages, the temperature is refused, and then the age" {
     after([(1000.0, 5.0)], -300.0, -1.0),
     1500.0,
   ) fails :bad_stage(2, :load_rising)
-  expect refusal(after([(1000.0, 5.0)], each(-273.16, F64.infinity(), F64.nan()), -1.0), 500.0)
+
+  celsius = each(-273.16, F64.infinity(), F64.nan())
+  expect plan_refusal(:derated, after([(1000.0, 5.0)], celsius, -1.0), 500.0)
     == "the temperature isn't a finite number of -273.15 °C or more"
-  expect refusal(after([(1000.0, 5.0)], -273.15, each(-0.01, F64.infinity(), F64.nan())), 500.0)
+
+  months = each(-0.01, F64.infinity(), F64.nan())
+  expect plan_refusal(:derated, after([(1000.0, 5.0)], -273.15, months), 500.0)
     == "the age isn't a finite number of 0 months or more"
 }

@@ -1,16 +1,9 @@
 // Sheds load, and compares the runtime that it buys with the gain that was promised. Both figures
 // come from the package's own answers, as a user's would.
 
-import autonomy { Conditions, Datasheet, Mode, Row, Runtime }
+import autonomy { Conditions, Datasheet, Mode, Row }
 
-import ./plans { table_a, table_b }
-
-fn answer_in(mode: Mode, sheet: Datasheet, conditions: Conditions) -> Runtime {
-  match mode {
-    :derated => autonomy.runtime(sheet, conditions)
-    :nameplate => autonomy.nameplate_runtime(sheet, conditions)
-  }
-}
+import ./helpers { answer_in, at, row_sizes, table_a, table_b }
 
 // Takes halves of runtimes, so that they can't overflow. The fixed part of the tolerance is for a
 // slope that's too small for a float to hold in full.
@@ -60,9 +53,9 @@ fn expect_promises_kept(sheet: Datasheet, celsius: F64, age_months: F64, along: 
   for i in 1..sheet.rows.size {
     loads = loads_between(sheet.rows[i - 1], sheet.rows[i], along)
     for watts in loads.filter(load => load > sheet.rows[i - 1].watts) {
-      expect keeps_whole_promise(sheet, Conditions { watts, celsius, age_months })
+      expect keeps_whole_promise(sheet, at(watts, celsius, age_months))
       for reduced_watts in loads.filter(load => load <= watts) {
-        expect keeps_promise(sheet, Conditions { watts, celsius, age_months }, reduced_watts)
+        expect keeps_promise(sheet, at(watts, celsius, age_months), reduced_watts)
       }
     }
   }
@@ -85,10 +78,9 @@ test "the gain holds down to the next lighter row" (steps: Steps, along: u8, dri
 }
 
 test "the gain holds between rows of any size" {
-  sizes = [0.0, 5e-324, 1e-300, 1e-20, 0.1, 3.0, 3.0000000000000004, 1e20, 1e300, F64.max_value()]
-  lighter = Row { watts: each(sizes[1..sizes.size - 1]), minutes: each(sizes) }
-  for watts in sizes.filter(size => size > lighter.watts) {
-    for minutes in sizes.filter(size => size <= lighter.minutes) {
+  lighter = Row { watts: each(row_sizes[1..row_sizes.size - 1]), minutes: each(row_sizes) }
+  for watts in row_sizes.filter(size => size > lighter.watts) {
+    for minutes in row_sizes.filter(size => size <= lighter.minutes) {
       sheet = Datasheet.new([lighter, Row { watts, minutes }]) catch :bad_row(2, :too_steep) {
         continue
       }
@@ -114,12 +106,11 @@ test "each gain comes with the next lighter row's load" {
     (200.0, "0.000000, down to 100 W"),
     (100.0, "no gain, no load"),
   )
-  expect promise(:derated, table_b(), Conditions { watts, celsius: 25.0, age_months: 0.0 })
-    == expected
+  expect promise(:derated, table_b(), at(watts)) == expected
 }
 
 test "a gain holds as far in both modes" {
-  now = Conditions { watts: 750.0, celsius: 30.0, age_months: 24.0 }
+  now = at(750.0, 30.0, 24.0)
   expect promise(:derated, table_a(), now) == "0.044663, down to 500 W"
   expect promise(:nameplate, table_a(), now) == "0.055828, down to 500 W"
 }

@@ -3,17 +3,18 @@
 
 import autonomy { Datasheet, Row }
 
+import ./helpers { row_sizes }
+
 fn is_too_steep(lighter: Row, heavier: Row) -> Bool {
   _ = Datasheet.new([lighter, heavier]) catch :bad_row(2, :too_steep) { return true }
   false
 }
 
 test "a row is too steep only if its gain is too large for a float" {
-  sizes = [0.0, 5e-324, 1e-300, 1e-20, 0.1, 3.0, 3.0000000000000004, 1e20, 1e300, F64.max_value()]
-  lighter = Row { watts: each(sizes[1..sizes.size - 1]), minutes: each(sizes) }
-  for watts in sizes.filter(size => size > lighter.watts) {
+  lighter = Row { watts: each(row_sizes[1..row_sizes.size - 1]), minutes: each(row_sizes) }
+  for watts in row_sizes.filter(size => size > lighter.watts) {
     expect not is_too_steep(lighter, Row { watts, minutes: lighter.minutes })
-    for minutes in sizes.filter(size => size < lighter.minutes) {
+    for minutes in row_sizes.filter(size => size < lighter.minutes) {
       log_gain = (lighter.minutes - minutes).ln()
         + watts.ln()
         - lighter.watts.ln()

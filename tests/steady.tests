@@ -1,0 +1,115 @@
+// Checks a steady load's runtime in both modes, and which conditions are refused.
+
+import autonomy { Conditions, nameplate_runtime, runtime }
+
+import ./helpers { at, outside, table_of, table_with_ledge }
+
+test "a new string at 25 °C is still derated for end of life" {
+  expect runtime(table_with_ledge(), at(500.0)).minutes == 48.0
+  expect runtime(table_with_ledge(), at(2000.0)).minutes == 6.4
+}
+
+test "the three deratings multiply" {
+  // The table gives 36 minutes, and the shares are 0.8, 0.94 and 0.928.
+  expect runtime(table_with_ledge(), at(750.0, each(20.0, 30.0), 24.0)).minutes
+    .is_near(25.122816, 1e-9)
+}
+
+test "two deratings that have both run out don't make a runtime" {
+  expect runtime(table_with_ledge(), at(750.0, each(-100.0, 200.0), 1000.0)).minutes == 0.0
+}
+
+fn refusal(conditions: Conditions) -> Text {
+  _ = runtime(table_with_ledge(), conditions) catch e { return "{e}" }
+  "not refused"
+}
+
+test "a load outside the table is refused" {
+  watts = each(499.999, 2000.001, 0.0, -1.0, F64.infinity(), 0.0 / 0.0)
+  expect refusal(at(watts)) == outside
+}
+
+test "an impossible temperature is refused" {
+  celsius = each(-273.16, F64.infinity(), -F64.infinity(), 0.0 / 0.0)
+  expect runtime(table_with_ledge(), at(750.0, celsius)) fails :invalid_temperature
+  expect refusal(at(750.0, celsius))
+    == "the temperature isn't a finite number of -273.15 °C or more"
+}
+
+test "an impossible age is refused" {
+  months = each(-0.01, -1.5, -1000.0, F64.infinity(), -F64.infinity(), 0.0 / 0.0)
+  expect runtime(table_with_ledge(), at(750.0, 25.0, months)) fails :invalid_age
+  expect refusal(at(750.0, 25.0, months)) == "the age isn't a finite number of 0 months or more"
+}
+
+test "the limits that the refusals quote are themselves accepted" {
+  expect refusal(at(each(500.0, 2000.0), -273.15, 0.0)) == "not refused"
+}
+
+test "a refused load is told the table's range without rounding" {
+  sheet = table_of([(0.125, 9.0), (1234.5678, 1.0)])
+  expect runtime(sheet, at(1234.6)) fails reason
+    and "{reason}"
+      == "the load is outside the runtime table, which goes from 0.125 W to 1234.5678 W"
+}
+
+test "a refusal blames the load first, then the temperature, and then the age" {
+  expect runtime(
+    table_with_ledge(),
+    at(2001.0, each(25.0, -300.0), -1.0),
+  ) fails :load_outside_table(_, _)
+  expect runtime(table_with_ledge(), at(2001.0, -300.0)) fails :load_outside_table(_, _)
+  expect runtime(table_with_ledge(), at(750.0, -300.0, -1.0)) fails :invalid_temperature
+}
+
+fn gain(conditions: Conditions) -> F64 {
+  runtime(table_with_ledge(), conditions).minutes_per_watt_shed else panic("there's a lighter row")
+}
+
+test "a shed watt buys the slope at the load, derated as the runtime is" {
+  expect gain(at(750.0)).is_near(0.064 * 0.8, 1e-9)
+  expect gain(at(750.0, 30.0, 24.0)).is_near(0.064 * 0.8 * 0.94 * 0.928, 1e-9)
+}
+
+test "on a row, the gain is the slope toward the lighter row" {
+  expect gain(at(1000.0)).is_near(0.036 * 0.8, 1e-9)
+  expect gain(at(2000.0)).is_near(0.012 * 0.8, 1e-9)
+}
+
+test "shedding buys nothing where the table is level, or the string is spent" {
+  expect gain(each(at(1100.0), at(1200.0), at(750.0, 200.0))).to_fixed(3) == "0.000"
+}
+
+test "no gain is known at the table's lightest load" {
+  expect runtime(table_with_ledge(), at(500.0)).minutes_per_watt_shed is none
+}
+
+test "shedding load buys at least what was promised" {
+  now = at(each(600.0, 1000.0, 1150.0, 1300.0, 2000.0), each(-5.0, 25.0, 41.5), each(0.0, 48.0))
+  later = Conditions { ..now, watts: now.watts - 100.0 }
+  bought = runtime(table_with_ledge(), later).minutes - runtime(table_with_ledge(), now).minutes
+  expect bought >= 100.0 * gain(now)
+}
+
+test "each answer is marked with its mode" {
+  expect runtime(table_with_ledge(), at(750.0)).mode == :derated
+  expect nameplate_runtime(table_with_ledge(), at(750.0)).mode == :nameplate
+}
+
+test "nameplate mode gives the datasheet's figures for a new string at 25 °C" {
+  for row in table_with_ledge().rows {
+    expect nameplate_runtime(table_with_ledge(), at(row.watts)).minutes == row.minutes
+  }
+}
+
+test "nameplate mode skips only the end-of-life derating" {
+  answer = nameplate_runtime(table_with_ledge(), at(750.0, 30.0, 24.0))
+  expect answer.minutes.is_near(36.0 * 0.94 * 0.928, 1e-9)
+  expect answer.minutes_per_watt_shed is some(gain) and gain.is_near(0.064 * 0.94 * 0.928, 1e-9)
+}
+
+test "nameplate mode refuses what the default mode does" {
+  expect nameplate_runtime(table_with_ledge(), at(2001.0)) fails :load_outside_table(_, _)
+  expect nameplate_runtime(table_with_ledge(), at(750.0, -300.0)) fails :invalid_temperature
+  expect nameplate_runtime(table_with_ledge(), at(750.0, 25.0, -1.0)) fails :invalid_age
+}
