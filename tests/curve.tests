@@ -1,55 +1,40 @@
-// Checks the runtimes that are read between a table's rows.
+// Checks the runtimes that are read between a table's rows. Their gains are in gain.tests.
 
-import autonomy { Datasheet, Row, Runtime }
+import autonomy { Datasheet, Row }
 
-import ./helpers { at, table_a, table_to_zero }
-
-// The minutes and the gain, to six places.
-fn figures(answer: Runtime) -> Text {
-  gain = answer.minutes_per_watt_shed.map(minutes => minutes.to_fixed(6)) else "none"
-  "{answer.minutes.to_fixed(6)} {gain}"
-}
+import ./helpers { at, rounded, table_a, table_to_zero }
 
 test "a row that's left out gets a derated runtime below the maker's figure" {
   sheet = Datasheet.new([table_a().rows[0], table_a().rows[2]])
   expect autonomy.runtime(sheet, at(1000.0)).minutes < 24.0
-  expect figures(autonomy.runtime(sheet, at(1000.0))) == "20.266667 0.027733"
-  expect figures(autonomy.nameplate_runtime(sheet, at(1000.0))) == "25.333333 0.034667"
+  expect rounded(autonomy.runtime(sheet, at(1000.0)).minutes) == "20.266667"
+  expect rounded(autonomy.nameplate_runtime(sheet, at(1000.0)).minutes) == "25.333333"
 }
 
 test "halfway between two rows, the energy is halfway between theirs" {
   sheet = table_a()
-  expect figures(autonomy.nameplate_runtime(sheet, at(1500.0))) == "13.333333 0.014222"
-  expect figures(autonomy.runtime(sheet, at(1500.0))) == "10.666667 0.011378"
+  expect rounded(autonomy.nameplate_runtime(sheet, at(1500.0)).minutes) == "13.333333"
+  expect rounded(autonomy.runtime(sheet, at(1500.0)).minutes) == "10.666667"
 }
 
-test "the curve and its gain are derated alike" {
+test "the curve is derated as a row is" {
   sheet = table_a()
-  expect figures(autonomy.runtime(sheet, at(750.0, 30.0, 24.0))) == "25.122816 0.044663"
-  expect figures(autonomy.nameplate_runtime(sheet, at(750.0, 30.0, 24.0))) == "31.403520 0.055828"
-  expect figures(autonomy.runtime(sheet, at(500.0, 70.0))) == "22.080000 none"
+  expect rounded(autonomy.runtime(sheet, at(750.0, 30.0, 24.0)).minutes) == "25.122816"
+  expect rounded(autonomy.nameplate_runtime(sheet, at(750.0, 30.0, 24.0)).minutes) == "31.40352"
+  expect rounded(autonomy.runtime(sheet, at(500.0, 70.0)).minutes) == "22.08"
 }
 
-test "a row gets its own runtime, and the gain toward the next lighter row" {
+test "a row gets its own runtime" {
   sheet = table_a()
-  middle = autonomy.nameplate_runtime(sheet, at(1000.0))
-  expect middle.minutes == 24.0 and figures(middle) == "24.000000 0.036000"
-  lightest = autonomy.nameplate_runtime(sheet, at(500.0))
-  expect lightest.minutes == 60.0 and lightest.minutes_per_watt_shed is none
-}
-
-test "shedding 400 W buys more than the 2.56 minutes that were promised" {
-  sheet = table_a()
-  expect figures(autonomy.runtime(sheet, at(2000.0))) == "6.400000 0.006400"
-  expect autonomy.runtime(sheet, at(1600.0)).minutes.to_fixed(6) == "9.600000"
+  expect autonomy.nameplate_runtime(sheet, at(1000.0)).minutes == 24.0
+  expect autonomy.nameplate_runtime(sheet, at(500.0)).minutes == 60.0
 }
 
 test "a table may stay level, and then fall to nothing" {
   sheet = table_to_zero()
-  level = autonomy.nameplate_runtime(sheet, at(150.0))
-  expect level.minutes == 30.0 and level.minutes_per_watt_shed == 0.0
-  expect figures(autonomy.nameplate_runtime(sheet, at(250.0))) == "18.000000 0.192000"
-  expect figures(autonomy.nameplate_runtime(sheet, at(400.0))) == "0.000000 0.075000"
+  expect autonomy.nameplate_runtime(sheet, at(150.0)).minutes == 30.0
+  expect rounded(autonomy.nameplate_runtime(sheet, at(250.0)).minutes) == "18"
+  expect rounded(autonomy.nameplate_runtime(sheet, at(400.0)).minutes) == "0"
 }
 
 // A real string's runtime falls about as a power of its load (Peukert's law). This one has an
@@ -90,5 +75,4 @@ test "the largest numbers don't overflow" {
   watts = F64.from_bits(F64(2.0).bits() + 1)
   answer = autonomy.nameplate_runtime(sheet, at(watts))
   expect answer.minutes.is_near(top, 1e-9 * top)
-  expect answer.minutes_per_watt_shed is some(gain) and gain.is_near(top / 1.5, 1e-9 * (top / 1.5))
 }

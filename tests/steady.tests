@@ -1,4 +1,5 @@
-// Checks a steady load's runtime in both modes, and which conditions are refused.
+// Checks a steady load's runtime in both modes, and which conditions are refused. The gain per watt
+// is in gain.tests.
 
 import autonomy { Conditions, nameplate_runtime, runtime }
 
@@ -62,35 +63,6 @@ test "a refusal blames the load first, then the temperature, and then the age" {
   expect runtime(table_with_ledge(), at(750.0, -300.0, -1.0)) fails :invalid_temperature
 }
 
-fn gain(conditions: Conditions) -> F64 {
-  runtime(table_with_ledge(), conditions).minutes_per_watt_shed else panic("there's a lighter row")
-}
-
-test "a shed watt buys the slope at the load, derated as the runtime is" {
-  expect gain(at(750.0)).is_near(0.064 * 0.8, 1e-9)
-  expect gain(at(750.0, 30.0, 24.0)).is_near(0.064 * 0.8 * 0.94 * 0.928, 1e-9)
-}
-
-test "on a row, the gain is the slope toward the lighter row" {
-  expect gain(at(1000.0)).is_near(0.036 * 0.8, 1e-9)
-  expect gain(at(2000.0)).is_near(0.012 * 0.8, 1e-9)
-}
-
-test "shedding buys nothing where the table is level, or the string is spent" {
-  expect gain(each(at(1100.0), at(1200.0), at(750.0, 200.0))).to_fixed(3) == "0.000"
-}
-
-test "no gain is known at the table's lightest load" {
-  expect runtime(table_with_ledge(), at(500.0)).minutes_per_watt_shed is none
-}
-
-test "shedding load buys at least what was promised" {
-  now = at(each(600.0, 1000.0, 1150.0, 1300.0, 2000.0), each(-5.0, 25.0, 41.5), each(0.0, 48.0))
-  later = Conditions { ..now, watts: now.watts - 100.0 }
-  bought = runtime(table_with_ledge(), later).minutes - runtime(table_with_ledge(), now).minutes
-  expect bought >= 100.0 * gain(now)
-}
-
 test "each answer is marked with its mode" {
   expect runtime(table_with_ledge(), at(750.0)).mode == :derated
   expect nameplate_runtime(table_with_ledge(), at(750.0)).mode == :nameplate
@@ -105,7 +77,6 @@ test "nameplate mode gives the datasheet's figures for a new string at 25 °C" {
 test "nameplate mode skips only the end-of-life derating" {
   answer = nameplate_runtime(table_with_ledge(), at(750.0, 30.0, 24.0))
   expect answer.minutes.is_near(36.0 * 0.94 * 0.928, 1e-9)
-  expect answer.minutes_per_watt_shed is some(gain) and gain.is_near(0.064 * 0.94 * 0.928, 1e-9)
 }
 
 test "nameplate mode refuses what the default mode does" {
