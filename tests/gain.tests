@@ -4,7 +4,8 @@
 import autonomy { Conditions, Datasheet, Mode, Row }
 
 import ./helpers {
-  answer_in, at, row_sizes, table_a, table_b, table_of, table_to_zero, table_with_ledge,
+  answer_in, at, row_sizes, table_a, table_b, table_of, table_of_one_row, table_to_zero,
+  table_with_ledge,
 }
 
 fn gain(mode: Mode, sheet: Datasheet, now: Conditions) -> F64 {
@@ -80,6 +81,14 @@ test "a gain holds as far in both modes" {
   now = at(750.0, 30.0, 24.0)
   expect promise(:derated, table_a(), now) == "0.044663, down to 500 W"
   expect promise(:nameplate, table_a(), now) == "0.055828, down to 500 W"
+}
+
+test "a table of one row has no gain, and no load that it holds down to" {
+  expect promise(each(Mode.all), table_of_one_row(), at(100.0, 30.0, 24.0)) == "no gain, no load"
+}
+
+test "a spent string's gain of 0 still comes with the next lighter row's load" {
+  expect promise(each(Mode.all), table_a(), at(750.0, 25.0, 334.0)) == "0.000000, down to 500 W"
 }
 
 test "shedding 400 W buys more than the 2.56 minutes that were promised" {

@@ -2,7 +2,9 @@
 
 import autonomy { Datasheet, Outage }
 
-import ./helpers { after, rounded, summary, table_a, table_of_one_row, table_to_zero, usual_stages }
+import ./helpers {
+  after, rounded, summary, table_a, table_b, table_of_one_row, table_to_zero, usual_stages,
+}
 
 fn advice(outage: Outage, target: F64, sheet: Datasheet = table_a()) -> Text {
   match autonomy.load_to_keep(sheet, outage, target) {
@@ -26,6 +28,11 @@ test "the target counts from the start of the outage" {
     == "692.307692 W: 20 minutes, stage 3, shares 0.3125 0.3125 0.375"
 }
 
+test "the temperature and the age count in the timed stages too" {
+  expect advice(after(usual_stages, 30.0, 24.0), 15.0)
+    == "759.826043 W: 15 minutes, stage 3, shares 0.35824 0.35824 0.28352"
+}
+
 test "the load is no heavier than the last timed stage's" {
   expect advice(after(usual_stages), each(10.0, 7.0))
     == "1000 W: 15.2 minutes, stage 3, shares 0.3125 0.3125 0.375"
@@ -45,10 +52,26 @@ test "if the string runs out in a timed stage, either every final load will do o
   expect advice(outage, 12.0) == "no load: 11.2 minutes, stage 2, shares 0.625 0.375 0"
 }
 
+test "a string that runs out at once falls short of a minute" {
+  expect advice(after(usual_stages, 25.0, 334.0), 1.0)
+    == "no load: 0 minutes, stage 1, shares 1 0 0"
+  expect advice(after([(400.0, 1.0)]), 1.0, table_to_zero())
+    == "no load: 0 minutes, stage 1, shares 1 0"
+}
+
 test "a level part of the table gives its heavy end" {
   sheet = table_to_zero()
   expect advice(after([]), 24.0, sheet) == "200 W: 24 minutes, stage 1, shares 1"
   expect advice(after([]), 12.0, sheet) == "266.666667 W: 12 minutes, stage 1, shares 1"
+}
+
+test "after a timed stage, a level part gives its heaviest allowed load, or none" {
+  expect advice(after([(400.0, 18.0)]), 162.0, table_b())
+    == "200 W: 162 minutes, stage 2, shares 0.25 0.75"
+  expect advice(after([(400.0, 18.0)]), 163.0, table_b())
+    == "no load: 162 minutes, stage 2, shares 0.25 0.75"
+  expect advice(after([(160.0, 48.0)]), 192.0, table_b())
+    == "160 W: 192 minutes, stage 2, shares 0.25 0.75"
 }
 
 test "a table of one row gives its load or none" {

@@ -82,6 +82,17 @@ test "a function is accepted where its runtimes are the library's own" {
     == "derated, 26 minutes, stage 3, shares 0.3125 0.3125 0.375"
 }
 
+fn rated_with_margin(sheet: Datasheet, now: Conditions) -> Runtime fails ConditionsError {
+  autonomy.nameplate_runtime(sheet, Conditions { ..now, watts: now.watts * 1.25 })
+}
+
+test "a margin in nameplate mode is accepted only while the table is level" {
+  expect outcome(rated_with_margin, after([(160.0, 10.0)]), 120.0, table_b())
+    == "nameplate, 240 minutes, stage 2, shares 0.041667 0.958333"
+  expect outcome(rated_with_margin, after([(161.0, 10.0)]), 120.0, table_b())
+    == "stage 1 of the plan is refused: {not_own}"
+}
+
 // What a function does when it's asked about one stage.
 type Reply = derated | nameplate | lighter | heavier | older | refusal
 

@@ -1,8 +1,8 @@
 // Checks how long a staged plan lasts, and which plans are refused.
 
-import autonomy
+import autonomy { Mode }
 
-import ./helpers { after, at, lasts, outside, plan_refusal, table_a, usual_stages }
+import ./helpers { after, at, lasts, outside, plan_refusal, table_a, table_to_zero, usual_stages }
 
 test "each stage uses its share, and the final load gets the rest" {
   expect lasts(:derated, after(usual_stages), 500.0)
@@ -15,8 +15,31 @@ test "the temperature and the age apply to every stage" {
     == "19.87136 minutes, stage 3, shares 0.35824 0.35824 0.28352"
 }
 
+test "a cold room costs a plan as much as a hot one" {
+  outage = after(usual_stages, each(10.0, 40.0), 36.0)
+  expect lasts(:derated, outage, 500.0)
+    == "13.10912 minutes, stage 3, shares 0.427239 0.427239 0.145521"
+  expect lasts(:nameplate, outage, 500.0)
+    == "21.8864 minutes, stage 3, shares 0.341792 0.341792 0.316417"
+}
+
+test "splitting a stage in two only splits its share" {
+  expect lasts(:derated, after([(2000.0, 1.0), (2000.0, 1.0), (1000.0, 6.0)]), 500.0)
+    == "26 minutes, stage 4, shares 0.15625 0.15625 0.3125 0.375"
+}
+
 test "a string with no runtime runs out at once" {
   expect lasts(:derated, after(usual_stages, 120.0), 500.0) == "0 minutes, stage 1, shares 1 0 0"
+}
+
+test "a string of 334 months runs out at once, in both modes" {
+  expect lasts(each(Mode.all), after(usual_stages, 25.0, 334.0), 500.0)
+    == "0 minutes, stage 1, shares 1 0 0"
+}
+
+test "a stage on a row with no runtime uses the whole string, in both modes" {
+  expect lasts(each(Mode.all), after([(400.0, 1.0)]), 100.0, table_to_zero())
+    == "0 minutes, stage 1, shares 1 0"
 }
 
 test "the string can run out in a timed stage, and later ones use nothing" {

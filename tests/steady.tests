@@ -1,9 +1,11 @@
 // Checks a steady load's runtime in both modes, and which conditions are refused. The gain per watt
 // is in gain.tests.
 
-import autonomy { Conditions, nameplate_runtime, runtime }
+import autonomy { Conditions, Mode, nameplate_runtime, runtime }
 
-import ./helpers { at, outside, table_of, table_with_ledge }
+import ./helpers {
+  answer_in, at, outside, rounded, table_a, table_of, table_of_one_row, table_with_ledge,
+}
 
 test "a new string at 25 °C is still derated for end of life" {
   expect runtime(table_with_ledge(), at(500.0)).minutes == 48.0
@@ -18,6 +20,18 @@ test "the three deratings multiply" {
 
 test "two deratings that have both run out don't make a runtime" {
   expect runtime(table_with_ledge(), at(750.0, each(-100.0, 200.0), 1000.0)).minutes == 0.0
+}
+
+test "a string of 334 months has no runtime in either mode" {
+  expect answer_in(each(Mode.all), table_a(), at(750.0, 25.0, 334.0)).minutes == 0.0
+}
+
+test "a table of one row answers only that row's load" {
+  sheet = table_of_one_row()
+  expect rounded(runtime(sheet, at(100.0, 30.0, 24.0)).minutes) == "20.93568"
+  expect rounded(nameplate_runtime(sheet, at(100.0, 30.0, 24.0)).minutes) == "26.1696"
+  expect answer_in(each(Mode.all), sheet, at(100.5, 30.0, 24.0)) fails reason
+    and "{reason}" == "the load is outside the runtime table, which goes from 100 W to 100 W"
 }
 
 fn refusal(conditions: Conditions) -> Text {
