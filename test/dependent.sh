@@ -1,17 +1,9 @@
 #!/bin/sh
 # Writes a package that calls every public function of this one, and checks that a site can add it
 # cleanly.
-set -e
+. test/helpers.sh
 
-package=$PWD
-work=$(mktemp -d)
-trap 'rm -rf "$work"' EXIT
-mkdir -p "$work/planner" "$work/site/src"
-cp package.stet "$work/planner"
-cp package.stet "$work/site"
-
-cd "$work/planner"
-stet add "$package" facilities/autonomy
+enter_project planner
 cat > planner.stet <<'END'
 pub module
 
@@ -54,16 +46,16 @@ pub fn advice(sheet: Datasheet, outage: Outage, target: F64) -> LoadToKeep fails
 END
 
 # A public function that's added later has to be called here too.
-names=$(sed -nE 's/^pub (restricted )?fn ([A-Za-z]+\.)?([a-z_]+)\(.*/\3/p' \
-  "$package/autonomy.stet" "$package/plan.stet")
-methods=$(sed -nE 's/^pub fn Datasheet\.([a-z_]+)\(.*/\1/p' "$package/model/datasheet.stet")
+names=$(public_code | sed -nE 's/^pub (restricted )?fn ([A-Za-z]+\.)?([a-z_]+)\(.*/\3/p')
+methods=$(cd "$package" && sed -nE 's/^pub fn Datasheet\.([a-z_]+)\(.*/\1/p' $(source_files))
+echo "$names" | grep -qx load_to_keep || { echo "the public functions weren't found"; exit 1; }
+echo "$methods" | grep -qx covers || { echo "the table's methods weren't found"; exit 1; }
 for name in $names $methods; do
   grep -q "\.$name(" planner.stet || { echo "the package doesn't call $name"; exit 1; }
 done
 
 # Each of these exits with 3 if anything that the package calls isn't proved.
-cd "$work/site"
-stet add "$package" facilities/autonomy
+enter_site
 stet add "$work/planner" facilities/planner
 
 cat > src/main.stet <<'END'
@@ -81,6 +73,4 @@ fn main() {
   Console.print("{planner.minutes(sheet, outage, 500)}")
 }
 END
-stet build
-output=$(tmp/main)
-[ "$output" = 48 ] || { echo "expected 48 minutes, but got '$output'"; exit 1; }
+expect_output 48

@@ -1,15 +1,8 @@
 #!/bin/sh
 # Checks that a site whose program must not panic can ask about a steady load, as README.md says.
-set -e
+. test/helpers.sh
 
-package=$PWD
-site=$(mktemp -d)
-trap 'rm -rf "$site"' EXIT
-mkdir "$site/src"
-cp package.stet "$site"
-cd "$site"
-stet add "$package" facilities/autonomy
-
+enter_site
 cat > src/main.stet <<'END'
 must not panic
 

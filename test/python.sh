@@ -1,18 +1,11 @@
 #!/bin/sh
 # Builds a site's library for Python, and checks that this package's data and refusals reach its
 # callers.
-set -e
+. test/helpers.sh
 
 if ! command -v python3 > /dev/null; then echo "there's no python3" > "$SKIP_FILE"; exit 0; fi
 
-package=$PWD
-site=$(mktemp -d)
-trap 'rm -rf "$site"' EXIT
-cp package.stet "$site"
-cd "$site"
-stet add "$package" facilities/autonomy
-cp package.stet no-policy
-
+enter_project ups
 cat > ups.stet <<'END'
 import facilities/autonomy { Datasheet, Row, TableError }
 
@@ -23,7 +16,7 @@ END
 
 # Every public type has to cross over, wherever it's declared. These can't, by design: Steady is a
 # function, and the rest are or hold a table or an answer, which a caller mustn't forge.
-types=$(sed -nE 's/^pub (type|data|table) ([A-Za-z]+).*/\2/p' "$package"/*.stet \
+types=$(public_code | sed -nE 's/^pub (type|data|table) ([A-Za-z]+).*/\2/p' \
   | grep -vxE 'Datasheet|Runtime|PlanRuntime|LoadToKeep|Steady')
 echo "$types" | grep -qx TableError || { echo "the public types weren't found"; exit 1; }
 for type in $types; do
@@ -54,10 +47,7 @@ call_from_python() {
 }
 
 call_from_python
-for policy in facilities/autonomy.nameplate_runtime 'other opt-outs'; do
-  { cat no-policy; printf '\nlimits\n  nobody may use %s\n' "$policy"; } > package.stet
-  call_from_python
-done
+under_each_ban call_from_python
 
 # A ban still stops a library that would give Python a nameplate figure.
 cat >> ups.stet <<'END'
@@ -67,5 +57,10 @@ export fn rated(row: Row) -> F64 fails TableError | autonomy.ConditionsError {
   autonomy.nameplate_runtime(Datasheet.new([row]), now).minutes
 }
 END
-if stet build ups.stet --lib python -o dist > build.log 2>&1; then echo "the ban failed"; exit 1; fi
-grep -q 'error: over-limits: .*nameplate_runtime' build.log || { cat build.log; exit 1; }
+
+expect_ban() {
+  if stet build ups.stet --lib python -o dist > build.log 2>&1; then echo "it built"; exit 1; fi
+  grep -q 'error: over-limits: .*nameplate_runtime' build.log || { cat build.log; exit 1; }
+}
+
+under_each_ban expect_ban

@@ -1,14 +1,8 @@
 #!/bin/sh
 # Tries README.md's example of which load to keep, since callers copy it.
-set -e
+. test/helpers.sh
 
-package=$PWD
-site=$(mktemp -d)
-trap 'rm -rf "$site"' EXIT
-mkdir "$site/src"
-cp package.stet "$site"
-cd "$site"
-stet add "$package" facilities/autonomy
+enter_site
 
 # The example's own lines, with any table, outage and target.
 cat > src/advice.stet <<END

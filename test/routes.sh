@@ -1,18 +1,16 @@
 #!/bin/sh
 # Adds a public function to a copy of the package, as a maintainer might, and checks that it can't
 # reach an underated figure. A site's ban names only `nameplate_runtime`, so it wouldn't stop one.
-set -e
+. test/helpers.sh
 
-package=$PWD
-copy=$(mktemp -d)
-trap 'rm -rf "$copy"' EXIT
-mkdir "$copy/model"
-cd "$copy"
+cd "$work"
 
 # Takes a source file, and the declaration to add to it.
 check_with() {
-  for file in package.stet autonomy.stet plan.stet; do cp "$package/$file" .; done
-  cp "$package"/model/*.stet model
+  for file in $(source_files); do
+    mkdir -p "$(dirname "$file")"
+    cp "$package/$file" "$file"
+  done
   printf '\n%s\n' "$2" >> "$1"
   stet check autonomy.stet > check.log 2>&1
 }
