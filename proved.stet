@@ -10,8 +10,9 @@ import ./autonomy {
 import ./model/datasheet {
   gain_at, minutes_at, minutes_fall_with_load, minutes_stay_under_line, straight_line,
 }
-import ./model/derating {
-  combined_share, is_as_far, product_falls, share_falls, share_never_adds, stated_share,
+import ./model/derating { combined_share, is_as_far, share_falls, stated_share }
+import ./model/floats {
+  left_falls, product_falls, share_fits, share_never_adds, sum_falls, sum_grows,
 }
 
 part proved_plans

@@ -288,14 +288,10 @@ proof fn plan_falls_from(
   } else {
     stage_is_carried(mild_mode, sheet, mild, mild_watts, i)
     stage_is_carried(harsh_mode, sheet, harsh, harsh_watts, i)
-    left_falls(
-      mild_left,
-      harsh_left,
-      mild_full,
-      harsh_full,
-      mild.stages[i].minutes,
-      harsh.stages[i].minutes,
-    )
+
+    // The two lengths are equal and aren't 0, so they're the very same float.
+    prove identical(harsh.stages[i].minutes, mild.stages[i].minutes)
+    left_falls(mild_left, harsh_left, mild_full, harsh_full, mild.stages[i].minutes)
     plan_falls_from(mild_mode, harsh_mode, sheet, mild, harsh, mild_watts, harsh_watts, i + 1)
   }
 }
@@ -506,36 +502,4 @@ proof fn steady_is_bounded(mode: Mode, sheet: Datasheet, outage: Outage, watts: 
   claim steady_minutes(mode, sheet, outage, watts) <= sheet.rows[0].minutes
 
   share_never_adds(minutes_at(sheet, watts), share(at(outage, watts), life_share_in(mode)))
-}
-
-// However it rounds, a stage that the string outlasts uses no more than is left.
-proof fn share_fits(left: F64, full: F64, length: F64) {
-  require 0.0 <= left <= 1.0, 1e-50 <= full <= 1e50, 0.0 < length < left * full
-
-  claim 0.0 <= left - length / full <= 1.0
-}
-
-proof fn left_falls(left: F64, less: F64, full: F64, shorter: F64, length: F64, same_length: F64) {
-  require 0.0 <= less <= left <= 1.0,
-    0.0 < length < shorter <= full < F64.infinity(),
-    same_length == length
-
-  claim less - same_length / shorter <= left - length / full
-
-  prove identical(same_length, length)
-  prove length / full <= length / shorter
-}
-
-proof fn sum_falls(a: F64, b: F64, lower_a: F64, lower_b: F64) {
-  require 0.0 <= lower_a <= a, 0.0 <= lower_b <= b
-
-  claim lower_a + lower_b <= a + b
-
-  if a < F64.infinity() and b < F64.infinity() { prove lower_a + lower_b <= a + lower_b }
-}
-
-proof fn sum_grows(a: F64, b: F64) {
-  require 0.0 <= a, 0.0 <= b
-
-  claim a + b >= a
 }

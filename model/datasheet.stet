@@ -4,7 +4,7 @@
 // can call a Datasheet's methods, and would have a way around a ban on nameplate mode.
 
 import ../autonomy { Row, RowFault, TableError }
-import ./derating { product_falls, share_never_adds }
+import ./floats { product_falls, share_never_adds }
 
 // A runtime table that has passed every check.
 pub type Datasheet { pub readonly rows: List<Row> }

@@ -1,5 +1,7 @@
 // The share of a datasheet's runtime that's left after each derating.
 
+import ./floats { product_falls }
+
 pub const rated_celsius = 25.0
 
 // A string is due for replacement once it's down to this share of its rated capacity.
@@ -94,18 +96,4 @@ proof fn share_left_falls(less: F64, more: F64) {
   require 0.0 <= less <= more
 
   claim share_left(more) <= share_left(less)
-}
-
-pub proof fn product_falls(amount: F64, share: F64, lower_amount: F64, lower_share: F64) {
-  require 0.0 <= lower_amount <= amount < F64.infinity(), 0.0 <= lower_share <= share <= 1.0
-
-  claim lower_amount * lower_share <= amount * share
-
-  prove lower_amount * lower_share <= amount * lower_share
-}
-
-pub proof fn share_never_adds(amount: F64, fraction: F64) {
-  require 0.0 <= amount < F64.infinity(), 0.0 <= fraction <= 1.0
-
-  claim 0.0 <= amount * fraction <= amount
 }
