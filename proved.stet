@@ -1,5 +1,6 @@
 // The rules that users rely on, stated of the package's public functions. This file is only here
-// for its proofs.
+// for its proofs. The rules for plans are in proved_plans.stet, and the steps that only the prover
+// needs are in lemmas/.
 
 import ./autonomy {
   Conditions, Datasheet, Mode, Outage, PlanError, PlanRuntime, Row, Runtime, Steady, ending_index,
@@ -15,7 +16,7 @@ import ./model/floats {
   left_falls, product_falls, share_fits, share_never_adds, sum_falls, sum_grows,
 }
 
-part proved_plans
+part proved_plans, lemmas/steady, lemmas/stages, lemmas/harsher, lemmas/between
 
 // More load, a room further from 25 °C and older cells never add runtime, alone or together.
 pub proof fn harsher_never_lasts_longer(sheet: Datasheet, mild: Conditions, harsh: Conditions) {
@@ -138,30 +139,4 @@ spec fn is_real_gain(gain: F64?, sheet: Datasheet, conditions: Conditions) -> Bo
     some(minutes) => 0.0 <= minutes < F64.infinity() and conditions.watts > sheet.rows[0].watts
     none => conditions.watts == sheet.rows[0].watts
   }
-}
-
-spec fn share(conditions: Conditions, life_share: F64) -> F64 {
-  combined_share(conditions.celsius, conditions.age_months, life_share)
-}
-
-proof fn scaled_minutes_fall(
-  sheet: Datasheet,
-  mild: Conditions,
-  harsh: Conditions,
-  life_share: F64,
-) {
-  require is_answerable(sheet, mild), is_answerable(sheet, harsh), is_harsher(harsh, mild)
-  require 0.0 <= life_share <= 1.0
-
-  claim minutes_at(sheet, harsh.watts) * share(harsh, life_share)
-    <= minutes_at(sheet, mild.watts) * share(mild, life_share)
-
-  minutes_fall_with_load(sheet, mild.watts, harsh.watts)
-  share_falls(mild.celsius, harsh.celsius, mild.age_months, harsh.age_months, life_share)
-  product_falls(
-    minutes_at(sheet, mild.watts),
-    share(mild, life_share),
-    minutes_at(sheet, harsh.watts),
-    share(harsh, life_share),
-  )
 }
