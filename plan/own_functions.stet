@@ -1,0 +1,48 @@
+// Checks the answers of a function that's passed to `plan_runtime_like`.
+
+part of autonomy
+
+// Asks about every stage, even one that the string never reaches. The first answer sets the mode.
+fn agreed_mode(steady: Steady, plan: Plan) -> Mode fails PlanError {
+  spec sheet = plan.sheet
+  spec outage = plan.outage
+  spec final_watts = plan.final_watts
+
+  claim succeeds == agrees_throughout(steady, sheet, outage, final_watts)
+  claim if fails PlanError(reason) {
+    is_first_disagreement(reason, steady, sheet, outage, final_watts)
+  }
+
+  claim if succeeds {
+    steady(sheet, outage.at(final_watts)) returns last and last.mode == result
+  }
+
+  var mode = Mode.derated
+  for i in 0..plan.outage.stages.size + 1 {
+    invariant every j in 0..i { agrees_at(steady, sheet, outage, final_watts, j) }
+    invariant i == 0
+      or (steady(sheet, outage.at(load_in(outage, final_watts, 0))) returns first
+        and first.mode == mode)
+
+    given = steady(plan.sheet, plan.conditions_in(i)) catch reason {
+      fail as_plan_error(reason, i + 1)
+    }
+
+    if i == 0 { mode = given.mode }
+    if given.mode != mode or given.minutes != full_minutes(mode, plan, i) {
+      fail :bad_stage(i + 1, :runtime_differs)
+    }
+  }
+
+  prove agrees_at(steady, sheet, outage, final_watts, outage.stages.size)
+  mode
+}
+
+fn as_plan_error(reason: ConditionsError, stage_number: Int) -> PlanError {
+  match reason {
+    :load_outside_table(lightest, heaviest) =>
+      :bad_stage(stage_number, :load_outside_table(lightest, heaviest))
+    :invalid_temperature => :invalid_temperature
+    :invalid_age => :invalid_age
+  }
+}
