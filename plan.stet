@@ -59,8 +59,7 @@ pub type Steady = pure fn(Datasheet, Conditions) -> Runtime fails ConditionsErro
 // Returns how long the string will carry the timed stages and then a final load, always derated.
 pub fn plan_runtime(sheet: Datasheet, outage: Outage, final_watts: F64) -> PlanRuntime
     fails PlanError {
-  claim succeeds
-    == (is_plannable(sheet, outage) and is_allowed_load(sheet, outage.stages, final_watts))
+  claim succeeds == is_good_plan(sheet, outage, final_watts)
   claim if fails PlanError(reason) { is_first_plan_fault(reason, sheet, outage, final_watts) }
   claim if succeeds { is_plan_answer(:derated, result, sheet, outage, final_watts) }
 
@@ -81,7 +80,7 @@ pub fn plan_runtime_like(
   outage: Outage,
   final_watts: F64,
 ) -> PlanRuntime fails PlanError {
-  spec is_good = is_plannable(sheet, outage) and is_allowed_load(sheet, outage.stages, final_watts)
+  spec is_good = is_good_plan(sheet, outage, final_watts)
 
   claim succeeds == (is_good and agrees_throughout(steady, sheet, outage, final_watts))
   claim if not is_good {
@@ -93,7 +92,7 @@ pub fn plan_runtime_like(
   }
 
   claim if succeeds {
-    steady(sheet, outage.at(final_watts)) returns sample
+    steady(sheet, at(outage, final_watts)) returns sample
       and is_plan_answer(sample.mode, result, sheet, outage, final_watts)
   }
 
@@ -106,7 +105,7 @@ pub fn plan_runtime_like(
 pub fn load_to_keep(sheet: Datasheet, outage: Outage, target_minutes: F64) -> LoadToKeep
     fails PlanError {
   claim terminates
-  claim succeeds == (is_plannable(sheet, outage) and 0.0 < target_minutes < F64.infinity())
+  claim succeeds == (is_plannable(sheet, outage) and is_valid_length(target_minutes))
   claim if fails PlanError(reason) { is_first_outage_fault(reason, sheet, outage) }
   claim if succeeds and result is :keep(watts, answer) {
     is_on_the_edge(watts, sheet, outage, target_minutes)

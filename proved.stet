@@ -3,17 +3,19 @@
 // needs are in lemmas/.
 
 import ./autonomy {
-  Conditions, Datasheet, Mode, Outage, PlanError, PlanRuntime, Row, Runtime, Steady, ending_index,
-  is_allowed_load, is_answerable, is_first_plan_fault, is_on_the_edge, is_plan_answer, is_plannable,
-  lasts, left_before, load_in, load_to_keep, nameplate_runtime, next_float, plan_runtime,
-  plan_runtime_like, runs_out, runtime, start_of, stated_minutes, steady_minutes,
+  Conditions, Datasheet, Mode, Outage, PlanError, PlanRuntime, Row, Runtime, Steady, at,
+  ending_index, is_allowed_load, is_answerable, is_first_plan_fault, is_good_plan, is_on_the_edge,
+  is_plan_answer, is_plannable, lasts, left_before, life_share_in, load_in, load_to_keep,
+  nameplate_runtime, next_float, plan_runtime, plan_runtime_like, runs_out, runtime, share_in,
+  spent_in, start_of, stated_minutes, steady_minutes,
 }
 import ./model/datasheet {
   gain_at, minutes_at, minutes_fall_with_load, minutes_stay_under_line, straight_line,
 }
-import ./model/derating { combined_share, is_as_far, share_falls, stated_share }
+import ./model/derating { is_as_far, share_falls, stated_share }
 import ./model/floats {
   left_falls, product_falls, share_fits, share_never_adds, sum_falls, sum_grows,
+  whole_share_keeps_all,
 }
 
 part proved_plans, lemmas/steady, lemmas/stages, lemmas/harsher, lemmas/between
@@ -25,8 +27,8 @@ pub proof fn harsher_never_lasts_longer(sheet: Datasheet, mild: Conditions, hars
   claim runtime(sheet, harsh).minutes <= runtime(sheet, mild).minutes
   claim nameplate_runtime(sheet, harsh).minutes <= nameplate_runtime(sheet, mild).minutes
 
-  scaled_minutes_fall(sheet, mild, harsh, 0.8)
-  scaled_minutes_fall(sheet, mild, harsh, 1.0)
+  scaled_minutes_fall(:derated, sheet, mild, harsh)
+  scaled_minutes_fall(:nameplate, sheet, mild, harsh)
 }
 
 pub proof fn derated_is_never_above_nameplate(sheet: Datasheet, conditions: Conditions) {
@@ -35,8 +37,8 @@ pub proof fn derated_is_never_above_nameplate(sheet: Datasheet, conditions: Cond
   claim 0.0 <= runtime(sheet, conditions).minutes <= nameplate_runtime(sheet, conditions).minutes
 
   minutes = minutes_at(sheet, conditions.watts)
-  prove share(conditions, 0.8) <= share(conditions, 1.0)
-  product_falls(minutes, share(conditions, 1.0), minutes, share(conditions, 0.8))
+  prove share_in(:derated, conditions) <= share_in(:nameplate, conditions)
+  product_falls(minutes, share_in(:nameplate, conditions), minutes, share_in(:derated, conditions))
 }
 
 // No answer promises more than the maker does for that load or a lighter one.
@@ -47,7 +49,8 @@ pub proof fn nothing_outlasts_the_datasheet(sheet: Datasheet, conditions: Condit
   claim runtime(sheet, conditions).minutes <= row.minutes * 0.8
 
   minutes = minutes_at(sheet, conditions.watts)
-  product_falls(row.minutes, 1.0, minutes, share(conditions, 1.0))
+  share_never_adds(minutes, share_in(:nameplate, conditions))
+  product_falls(row.minutes, 0.8, minutes, share_in(:derated, conditions))
 }
 
 // Between rows i - 1 and i, no answer is above the straight line between their runtimes.
@@ -61,7 +64,7 @@ pub proof fn nothing_outlasts_the_straight_line(sheet: Datasheet, conditions: Co
   claim runtime(sheet, conditions).minutes <= line
 
   minutes_stay_under_line(sheet, i, conditions.watts)
-  share_never_adds(minutes_at(sheet, conditions.watts), share(conditions, 1.0))
+  share_never_adds(minutes_at(sheet, conditions.watts), share_in(:nameplate, conditions))
 }
 
 // On a row, the runtime is the maker's figure times the shares that README.md states.
@@ -74,7 +77,8 @@ pub proof fn deratings_are_as_stated(sheet: Datasheet, conditions: Conditions, r
   claim runtime(sheet, conditions).minutes == row.minutes * (left * 0.8)
 
   prove minutes_at(sheet, conditions.watts) == row.minutes
-  prove share(conditions, 1.0) == left and share(conditions, 0.8) == left * 0.8
+  whole_share_keeps_all(left)
+  prove share_in(:nameplate, conditions) == left and share_in(:derated, conditions) == left * 0.8
 }
 
 pub proof fn nameplate_matches_the_datasheet(sheet: Datasheet, rated: Conditions, row: Row) {
@@ -86,7 +90,7 @@ pub proof fn nameplate_matches_the_datasheet(sheet: Datasheet, rated: Conditions
   claim nameplate_runtime(sheet, rated).minutes == row.minutes
 
   prove is_answerable(sheet, rated)
-  prove share(rated, 1.0) == 1.0
+  prove share_in(:nameplate, rated) == 1.0
   prove minutes_at(sheet, rated.watts) == row.minutes
 }
 
@@ -97,7 +101,7 @@ pub proof fn level_rows_stay_level(sheet: Datasheet, rated: Conditions, first: R
   claim nameplate_runtime(sheet, rated).minutes == first.minutes
 
   prove is_answerable(sheet, rated)
-  prove share(rated, 1.0) == 1.0
+  prove share_in(:nameplate, rated) == 1.0
   prove minutes_at(sheet, rated.watts) == first.minutes
 }
 
@@ -109,8 +113,8 @@ pub proof fn shedding_never_costs_runtime(sheet: Datasheet, conditions: Conditio
 
   if gain_at(sheet, conditions.watts) is some(gain) {
     // Each mode scales the table's gain by a share from 0 to 1.
-    share_never_adds(gain.minutes_per_watt, share(conditions, 0.8))
-    share_never_adds(gain.minutes_per_watt, share(conditions, 1.0))
+    share_never_adds(gain.minutes_per_watt, share_in(:derated, conditions))
+    share_never_adds(gain.minutes_per_watt, share_in(:nameplate, conditions))
   }
 }
 

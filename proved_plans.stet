@@ -5,8 +5,7 @@ part of proved
 // What `plan_runtime_like` does with `nameplate_runtime`, which the rules below are stated of.
 pub fn nameplate_plan(sheet: Datasheet, outage: Outage, final_watts: F64) -> PlanRuntime
     fails PlanError {
-  claim succeeds
-    == (is_plannable(sheet, outage) and is_allowed_load(sheet, outage.stages, final_watts))
+  claim succeeds == is_good_plan(sheet, outage, final_watts)
   claim if fails PlanError(reason) { is_first_plan_fault(reason, sheet, outage, final_watts) }
   claim if succeeds {
     is_plan_answer(:nameplate, result, sheet, outage, final_watts)
@@ -18,8 +17,7 @@ pub fn nameplate_plan(sheet: Datasheet, outage: Outage, final_watts: F64) -> Pla
 // Like `plan_runtime`, this is never refused for the runtimes that it's given.
 pub fn derated_plan(sheet: Datasheet, outage: Outage, final_watts: F64) -> PlanRuntime
     fails PlanError {
-  claim succeeds
-    == (is_plannable(sheet, outage) and is_allowed_load(sheet, outage.stages, final_watts))
+  claim succeeds == is_good_plan(sheet, outage, final_watts)
   claim if succeeds { is_plan_answer(:derated, result, sheet, outage, final_watts) }
 
   plan_runtime_like(runtime, sheet, outage, final_watts)
@@ -50,7 +48,7 @@ pub fn plan_like_any(
 }
 
 pub proof fn no_stages_last_the_runtime(sheet: Datasheet, outage: Outage, watts: F64) {
-  require is_plannable(sheet, outage), is_allowed_load(sheet, outage.stages, watts)
+  require is_good_plan(sheet, outage, watts)
   require outage.stages.size == 0
 
   claim plan_runtime(sheet, outage, watts).minutes == runtime(sheet, at(outage, watts)).minutes
@@ -161,8 +159,7 @@ pub proof fn no_heavier_load_lasts(sheet: Datasheet, outage: Outage, target: F64
 // The prover only follows a division's rounding for numbers of these sizes. The code has no such
 // limits, and tests/plan_rules.tests tries it beyond them.
 spec fn is_real_plan(sheet: Datasheet, outage: Outage, final_watts: F64) -> Bool {
-  is_plannable(sheet, outage)
-    and is_allowed_load(sheet, outage.stages, final_watts)
+  is_good_plan(sheet, outage, final_watts)
     and sheet.rows[0].minutes <= 1e50
     and every i in 0..outage.stages.size { outage.stages[i].minutes >= 1e-50 }
 }
@@ -186,8 +183,4 @@ spec fn is_harsher_outage(harsh: Outage, mild: Outage) -> Bool {
       harsh.stages[i].watts >= mild.stages[i].watts
         and harsh.stages[i].minutes == mild.stages[i].minutes
     }
-}
-
-spec fn at(outage: Outage, watts: F64) -> Conditions {
-  Conditions { watts, celsius: outage.celsius, age_months: outage.age_months }
 }

@@ -2,17 +2,6 @@
 
 part of proved
 
-// When the string would be spent, if the stage at an index went on without end.
-spec fn spent_in(mode: Mode, sheet: Datasheet, outage: Outage, final_watts: F64, i: Int) -> F64 {
-  start_of(outage, i)
-    + left_before(mode, sheet, outage, i) * steady_minutes(
-      mode,
-      sheet,
-      outage,
-      load_in(outage, final_watts, i),
-    )
-}
-
 // How long a plan lasts, given that the string reaches the stage at an index.
 spec fn minutes_from(
   mode: Mode,

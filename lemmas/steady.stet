@@ -2,33 +2,19 @@
 
 part of proved
 
-spec fn share(conditions: Conditions, life_share: F64) -> F64 {
-  combined_share(conditions.celsius, conditions.age_months, life_share)
-}
-
-spec fn life_share_in(mode: Mode) -> F64 {
-  if mode == :derated { 0.8 } else { 1.0 }
-}
-
-proof fn scaled_minutes_fall(
-  sheet: Datasheet,
-  mild: Conditions,
-  harsh: Conditions,
-  life_share: F64,
-) {
+proof fn scaled_minutes_fall(mode: Mode, sheet: Datasheet, mild: Conditions, harsh: Conditions) {
   require is_answerable(sheet, mild), is_answerable(sheet, harsh), is_harsher(harsh, mild)
-  require 0.0 <= life_share <= 1.0
 
-  claim minutes_at(sheet, harsh.watts) * share(harsh, life_share)
-    <= minutes_at(sheet, mild.watts) * share(mild, life_share)
+  claim minutes_at(sheet, harsh.watts) * share_in(mode, harsh)
+    <= minutes_at(sheet, mild.watts) * share_in(mode, mild)
 
   minutes_fall_with_load(sheet, mild.watts, harsh.watts)
-  share_falls(mild.celsius, harsh.celsius, mild.age_months, harsh.age_months, life_share)
+  share_falls(mild.celsius, harsh.celsius, mild.age_months, harsh.age_months, life_share_in(mode))
   product_falls(
     minutes_at(sheet, mild.watts),
-    share(mild, life_share),
+    share_in(mode, mild),
     minutes_at(sheet, harsh.watts),
-    share(harsh, life_share),
+    share_in(mode, harsh),
   )
 }
 
@@ -61,7 +47,7 @@ proof fn steady_falls(
   claim steady_minutes(harsh_mode, sheet, harsh, heavier)
     <= steady_minutes(mild_mode, sheet, mild, lighter)
 
-  scaled_minutes_fall(sheet, at(mild, lighter), at(harsh, heavier), life_share_in(mild_mode))
+  scaled_minutes_fall(mild_mode, sheet, at(mild, lighter), at(harsh, heavier))
   if harsh_mode != mild_mode {
     derated_is_never_above_nameplate(sheet, at(harsh, heavier))
     steady_is_the_runtime(sheet, harsh, heavier)
@@ -73,5 +59,5 @@ proof fn steady_is_bounded(mode: Mode, sheet: Datasheet, outage: Outage, watts: 
 
   claim steady_minutes(mode, sheet, outage, watts) <= sheet.rows[0].minutes
 
-  share_never_adds(minutes_at(sheet, watts), share(at(outage, watts), life_share_in(mode)))
+  share_never_adds(minutes_at(sheet, watts), share_in(mode, at(outage, watts)))
 }

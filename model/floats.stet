@@ -7,6 +7,12 @@ pub proof fn share_never_adds(amount: F64, fraction: F64) {
   claim 0.0 <= amount * fraction <= amount
 }
 
+pub proof fn whole_share_keeps_all(amount: F64) {
+  require 0.0 <= amount < F64.infinity()
+
+  claim identical(amount * 1.0, amount)
+}
+
 pub proof fn product_falls(amount: F64, share: F64, lower_amount: F64, lower_share: F64) {
   require 0.0 <= lower_amount <= amount < F64.infinity(), 0.0 <= lower_share <= share <= 1.0
 

@@ -7,15 +7,12 @@ part of autonomy
 // What the helpers below take for granted is in this type and in Ending. Their guards are proved
 // again when a site adds a package that calls this one, and a `proved require` isn't assumed there.
 type Plan { sheet: read Datasheet, outage: read Outage, final_watts: F64 }
-  claim is_plannable(@sheet, @outage) and is_allowed_load(@sheet, @outage.stages, @final_watts)
+  claim is_good_plan(@sheet, @outage, @final_watts)
 
 // The final stage comes after the timed ones.
 fn Plan.conditions_in(self, index: Size) -> Conditions {
-  @outage.at(@outage.stages.get(index)?.watts else @final_watts)
-}
-
-fn Outage.at(self, watts: F64) -> Conditions {
-  Conditions { watts, celsius: @celsius, age_months: @age_months }
+  watts = @outage.stages.get(index)?.watts else @final_watts
+  Conditions { watts, celsius: @outage.celsius, age_months: @outage.age_months }
 }
 
 fn check_plan(sheet: Datasheet, outage: Outage, final_watts: F64) -> Plan fails PlanError {

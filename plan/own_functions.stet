@@ -14,14 +14,14 @@ fn agreed_mode(steady: Steady, plan: Plan) -> Mode fails PlanError {
   }
 
   claim if succeeds {
-    steady(sheet, outage.at(final_watts)) returns last and last.mode == result
+    steady(sheet, at(outage, final_watts)) returns last and last.mode == result
   }
 
   var mode = Mode.derated
   for i in 0..plan.outage.stages.size + 1 {
     invariant every j in 0..i { agrees_at(steady, sheet, outage, final_watts, j) }
     invariant i == 0
-      or (steady(sheet, outage.at(load_in(outage, final_watts, 0))) returns first
+      or (steady(sheet, at(outage, load_in(outage, final_watts, 0))) returns first
         and first.mode == mode)
 
     given = steady(plan.sheet, plan.conditions_in(i)) catch reason {

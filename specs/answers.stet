@@ -2,6 +2,11 @@
 
 part of autonomy
 
+// The conditions while an outage has a given load.
+internal spec fn at(outage: Outage, watts: F64) -> Conditions {
+  Conditions { watts, celsius: outage.celsius, age_months: outage.age_months }
+}
+
 // The load of the stage at an index, where the final stage comes after the timed ones.
 internal spec fn load_in(outage: Outage, final_watts: F64, i: Int) -> F64 {
   if 0 <= i < outage.stages.size { outage.stages[i].watts } else { final_watts }
@@ -53,10 +58,24 @@ internal spec fn stated_minutes(
   outage: Outage,
   final_watts: F64,
 ) -> F64 {
-  last = ending_index(mode, sheet, outage, 0)
-  watts = if last < outage.stages.size { outage.stages[last].watts } else { final_watts }
-  start_of(outage, last)
-    + left_before(mode, sheet, outage, last) * steady_minutes(mode, sheet, outage, watts)
+  spent_in(mode, sheet, outage, final_watts, ending_index(mode, sheet, outage, 0))
+}
+
+// When the string would be spent, if the stage at an index went on without end.
+internal spec fn spent_in(
+  mode: Mode,
+  sheet: Datasheet,
+  outage: Outage,
+  final_watts: F64,
+  i: Int,
+) -> F64 {
+  start_of(outage, i)
+    + left_before(mode, sheet, outage, i) * steady_minutes(
+      mode,
+      sheet,
+      outage,
+      load_in(outage, final_watts, i),
+    )
 }
 
 // The first stage from an index on in which the string runs out, or else the final stage.

@@ -12,8 +12,8 @@ spec fn agrees_at(
   i: Int,
 ) -> Bool {
   watts = load_in(outage, final_watts, i)
-  steady(sheet, outage.at(load_in(outage, final_watts, 0))) returns first
-    and steady(sheet, outage.at(watts)) returns given
+  steady(sheet, at(outage, load_in(outage, final_watts, 0))) returns first
+    and steady(sheet, at(outage, watts)) returns given
     and given.mode == first.mode
     and given.minutes == steady_minutes(first.mode, sheet, outage, watts)
 }
@@ -32,7 +32,7 @@ spec fn is_first_disagreement(
   any i in 0..=outage.stages.size {
     (every j in 0..i { agrees_at(steady, sheet, outage, watts, j) })
       and not agrees_at(steady, sheet, outage, watts, i)
-      and is_due_refusal(reason, steady, sheet, outage.at(load_in(outage, watts, i)), i + 1)
+      and is_due_refusal(reason, steady, sheet, at(outage, load_in(outage, watts, i)), i + 1)
   }
 }
 

@@ -2,10 +2,15 @@
 
 part of autonomy
 
+internal spec fn is_good_plan(sheet: Datasheet, outage: Outage, final_watts: F64) -> Bool {
+  is_plannable(sheet, outage) and is_allowed_load(sheet, outage.stages, final_watts)
+}
+
+// Whether all of a plan but its final load is good.
 pub spec fn is_plannable(sheet: Datasheet, outage: Outage) -> Bool {
   are_good_stages(sheet, outage.stages)
-    and -273.15 <= outage.celsius < F64.infinity()
-    and 0.0 <= outage.age_months < F64.infinity()
+    and is_valid_temperature(outage.celsius)
+    and is_valid_age(outage.age_months)
 }
 
 // Whether a final load may follow some timed stages.
@@ -20,13 +25,12 @@ spec fn are_good_stages(sheet: Datasheet, stages: [Stage]) -> Bool {
 spec fn is_good_stage(sheet: Datasheet, stages: [Stage], i: Int) -> Bool {
   0 <= i < stages.size
     and is_in_table(sheet, stages[i].watts)
-    and 0.0 < stages[i].minutes < F64.infinity()
+    and is_valid_length(stages[i].minutes)
     and (i == 0 or stages[i].watts <= stages[i - 1].watts)
 }
 
-spec fn is_in_table(sheet: Datasheet, watts: F64) -> Bool {
-  sheet.rows[0].watts <= watts <= sheet.rows[sheet.rows.size - 1].watts
-}
+// This goes for a stage and for a target alike.
+spec fn is_valid_length(minutes: F64) -> Bool { 0.0 < minutes < F64.infinity() }
 
 // Whether a refusal gives the first thing that's wrong. The final load comes after the timed
 // stages, and before the temperature.
@@ -49,9 +53,9 @@ internal spec fn is_first_plan_fault(
 spec fn is_first_outage_fault(reason: PlanError, sheet: Datasheet, outage: Outage) -> Bool {
   if not are_good_stages(sheet, outage.stages) {
     reason is :bad_stage(number, fault) and is_first_bad_stage(number, fault, sheet, outage.stages)
-  } else if not (-273.15 <= outage.celsius < F64.infinity()) {
+  } else if not is_valid_temperature(outage.celsius) {
     reason is :invalid_temperature
-  } else if not (0.0 <= outage.age_months < F64.infinity()) {
+  } else if not is_valid_age(outage.age_months) {
     reason is :invalid_age
   } else {
     reason is :invalid_target
@@ -69,7 +73,7 @@ spec fn is_first_bad_stage(
     and not is_good_stage(sheet, stages, number - 1)
     and if not is_in_table(sheet, stages[number - 1].watts) {
       quotes_range(fault, sheet)
-    } else if not (0.0 < stages[number - 1].minutes < F64.infinity()) {
+    } else if not is_valid_length(stages[number - 1].minutes) {
       fault is :invalid_length
     } else {
       fault is :load_rising
@@ -77,7 +81,5 @@ spec fn is_first_bad_stage(
 }
 
 spec fn quotes_range(fault: StageFault, sheet: Datasheet) -> Bool {
-  fault is :load_outside_table(lightest, heaviest)
-    and lightest == sheet.rows[0].watts
-    and heaviest == sheet.rows[sheet.rows.size - 1].watts
+  fault is :load_outside_table(lightest, heaviest) and is_table_range(sheet, lightest, heaviest)
 }
