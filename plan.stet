@@ -61,7 +61,9 @@ pub fn plan_runtime(sheet: Datasheet, outage: Outage, final_watts: F64) -> PlanR
     fails PlanError {
   claim succeeds == is_good_plan(sheet, outage, final_watts)
   claim if fails PlanError(reason) { is_first_plan_fault(reason, sheet, outage, final_watts) }
-  claim if succeeds { is_plan_answer(:derated, result, sheet, outage, final_watts) }
+  claim if succeeds {
+    is_plan_answer(:derated, result, plan_of(sheet, outage, final_watts))
+  }
 
   plan_answer(find_ending(:derated, check_plan(sheet, outage, final_watts)))
 }
@@ -81,19 +83,18 @@ pub fn plan_runtime_like(
   final_watts: F64,
 ) -> PlanRuntime fails PlanError {
   spec is_good = is_good_plan(sheet, outage, final_watts)
+  spec asked = plan_of(sheet, outage, final_watts)
 
-  claim succeeds == (is_good and agrees_throughout(steady, sheet, outage, final_watts))
+  claim succeeds == (is_good and agrees_throughout(steady, asked))
   claim if not is_good {
     fails PlanError(reason) and is_first_plan_fault(reason, sheet, outage, final_watts)
   }
 
-  claim if is_good and fails PlanError(reason) {
-    is_first_disagreement(reason, steady, sheet, outage, final_watts)
-  }
+  claim if is_good and fails PlanError(reason) { is_first_disagreement(reason, steady, asked) }
 
   claim if succeeds {
     steady(sheet, at(outage, final_watts)) returns sample
-      and is_plan_answer(sample.mode, result, sheet, outage, final_watts)
+      and is_plan_answer(sample.mode, result, asked)
   }
 
   plan = check_plan(sheet, outage, final_watts)
@@ -104,17 +105,18 @@ pub fn plan_runtime_like(
 // load is inside the table, and no heavier than the last timed stage's.
 pub fn load_to_keep(sheet: Datasheet, outage: Outage, target_minutes: F64) -> LoadToKeep
     fails PlanError {
+  spec lightest = plan_of(sheet, outage, sheet.rows[0].watts)
+
   claim terminates
   claim succeeds == (is_plannable(sheet, outage) and is_valid_length(target_minutes))
   claim if fails PlanError(reason) { is_first_outage_fault(reason, sheet, outage) }
-  claim if succeeds and result is :keep(watts, answer) {
-    is_on_the_edge(watts, sheet, outage, target_minutes)
-      and is_plan_answer(:derated, answer, sheet, outage, watts)
+  claim if succeeds and result is :keep(final_watts, answer) {
+    is_on_the_edge(lightest, final_watts, target_minutes)
+      and is_plan_answer(:derated, answer, plan_of(sheet, outage, final_watts))
   }
 
   claim if succeeds and result is :falls_short(answer) {
-    not lasts(sheet, outage, sheet.rows[0].watts, target_minutes)
-      and is_plan_answer(:derated, answer, sheet, outage, sheet.rows[0].watts)
+    not lasts(lightest, target_minutes) and is_plan_answer(:derated, answer, lightest)
   }
 
   check_timed_stages(sheet, outage.stages)
@@ -123,7 +125,7 @@ pub fn load_to_keep(sheet: Datasheet, outage: Outage, target_minutes: F64) -> Lo
 
   ending = find_ending(:derated, Plan { sheet, outage, final_watts: sheet.lightest_watts() })
   match heaviest_lasting(ending, target_minutes) {
-    some(watts) => :keep(watts, plan_answer(ending.with_final_load(watts)))
+    some(final_watts) => :keep(final_watts, plan_answer(ending.with_final_load(final_watts)))
     none => :falls_short(plan_answer(ending))
   }
 }

@@ -3,11 +3,12 @@
 // needs are in lemmas/.
 
 import ./autonomy {
-  Conditions, Datasheet, Mode, Outage, PlanError, PlanRuntime, Row, Runtime, Steady, at,
-  ending_index, is_allowed_load, is_answerable, is_first_plan_fault, is_good_plan, is_on_the_edge,
-  is_plan_answer, is_plannable, lasts, left_before, life_share_in, load_in, load_to_keep,
-  nameplate_runtime, next_float, plan_runtime, plan_runtime_like, runs_out, runtime, share_in,
-  spent_in, start_of, stated_minutes, steady_minutes,
+  Conditions, Datasheet, Mode, Outage, Plan, PlanError, PlanRuntime, Row, Runtime, Steady, at,
+  can_keep, ending_index, full_in, is_allowed_load, is_answerable, is_first_plan_fault,
+  is_good_plan, is_on_the_edge, is_plan_answer, is_plannable, is_valid_length, lasts, left_before,
+  life_share_in, load_in, load_to_keep, nameplate_runtime, next_float, plan_of, plan_runtime,
+  plan_runtime_like, runs_out, runtime, share_in, spent_in, start_of, stated_minutes,
+  steady_minutes,
 }
 import ./model/datasheet {
   gain_at, minutes_at, minutes_fall_with_load, minutes_stay_under_line, straight_line,

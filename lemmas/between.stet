@@ -5,52 +5,38 @@ part of proved
 
 // Whether the string would still be within the bounds, if the rest of it went to the first load or
 // to the final one.
-spec fn is_between_at(
-  mode: Mode,
-  sheet: Datasheet,
-  outage: Outage,
-  final_watts: F64,
-  i: Int,
-) -> Bool {
-  first = steady_minutes(mode, sheet, outage, load_in(outage, final_watts, 0))
-  last = steady_minutes(mode, sheet, outage, final_watts)
-  (start, left) = (start_of(outage, i), left_before(mode, sheet, outage, i))
+spec fn is_between_at(mode: Mode, plan: Plan, i: Int) -> Bool {
+  (first, last) = (full_in(mode, plan, 0), full_in(mode, plan, plan.outage.stages.size))
+  (start, left) = (start_of(plan.outage, i), left_before(mode, plan, i))
   start + left * first >= first * (1.0 - slack(i))
     and start + left * last <= last * (1.0 + slack(i))
     and (i == 0 or first >= 1e-20)
 }
 
-proof fn stays_between_from(
-  mode: Mode,
-  sheet: Datasheet,
-  outage: Outage,
-  final_watts: F64,
-  i: Int,
-) {
-  require is_real_plan(sheet, outage, final_watts), has_bounded_rounding(sheet, outage)
-  require is_sound_at(mode, sheet, outage, i), is_between_at(mode, sheet, outage, final_watts, i)
-  decreases outage.stages.size - i
+proof fn stays_between_from(mode: Mode, plan: Plan, i: Int) {
+  require has_real_sizes(plan.sheet, plan.outage), has_bounded_rounding(plan.sheet, plan.outage)
+  require is_sound_at(mode, plan, i), is_between_at(mode, plan, i)
+  decreases plan.outage.stages.size - i
 
-  spec first = steady_minutes(mode, sheet, outage, load_in(outage, final_watts, 0))
-  spec last = steady_minutes(mode, sheet, outage, final_watts)
+  spec count = plan.outage.stages.size
+  spec first = full_in(mode, plan, 0)
+  spec last = full_in(mode, plan, count)
 
-  claim minutes_from(mode, sheet, outage, final_watts, i)
-    >= first * (1.0 - slack(outage.stages.size))
-  claim minutes_from(mode, sheet, outage, final_watts, i)
-    <= last * (1.0 + slack(outage.stages.size))
+  claim minutes_from(mode, plan, i) >= first * (1.0 - slack(count))
+  claim minutes_from(mode, plan, i) <= last * (1.0 + slack(count))
 
-  (start, left) = (start_of(outage, i), left_before(mode, sheet, outage, i))
-  full = steady_minutes(mode, sheet, outage, load_in(outage, final_watts, i))
-  later_stage_lasts_longer(mode, sheet, outage, final_watts, 0, i)
-  later_stage_lasts_longer(mode, sheet, outage, final_watts, i, outage.stages.size)
-  steady_is_bounded(mode, sheet, outage, final_watts)
-  if runs_out(mode, sheet, outage, i) {
-    prove ending_index(mode, sheet, outage, i) == i
-    ends_between(start, left, first, full, last, i, outage.stages.size)
+  (start, left) = (start_of(plan.outage, i), left_before(mode, plan, i))
+  full = full_in(mode, plan, i)
+  later_stage_lasts_longer(mode, plan, 0, i)
+  later_stage_lasts_longer(mode, plan, i, count)
+  steady_is_bounded(mode, plan.sheet, at(plan.outage, plan.final_watts))
+  if runs_out(mode, plan, i) {
+    prove ending_index(mode, plan, i) == i
+    ends_between(start, left, first, full, last, i, count)
   } else {
-    stage_is_carried(mode, sheet, outage, final_watts, i)
-    step_stays_between(start, left, first, full, last, outage.stages[i].minutes, i)
-    stays_between_from(mode, sheet, outage, final_watts, i + 1)
+    stage_is_carried(mode, plan, i)
+    step_stays_between(start, left, first, full, last, plan.outage.stages[i].minutes, i)
+    stays_between_from(mode, plan, i + 1)
   }
 }
 

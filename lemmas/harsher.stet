@@ -1,76 +1,51 @@
-// Proof steps that show that a harsher plan never lasts longer, by following two plans side by
-// side.
+// Proof steps that follow two plans side by side, to show that the harsher never lasts longer.
 
 part of proved
 
-proof fn lighter_load_lasts(
-  sheet: Datasheet,
-  outage: Outage,
-  target: F64,
-  lighter: F64,
-  watts: F64,
-) {
-  require is_real_plan(sheet, outage, watts), sheet.rows[0].watts <= lighter <= watts
+proof fn lighter_load_lasts(plan: Plan, final_watts: F64, target: F64) {
+  require has_real_sizes(plan.sheet, plan.outage)
+  require plan.sheet.rows[0].watts <= final_watts <= plan.final_watts
 
-  claim is_allowed_load(sheet, outage.stages, lighter)
-  claim if lasts(sheet, outage, watts, target) { lasts(sheet, outage, lighter, target) }
+  claim is_allowed_load(plan.sheet, plan.outage.stages, final_watts)
+  claim if lasts(plan, target) { can_keep(plan, final_watts, target) }
 
-  plan_falls_from(:derated, :derated, sheet, outage, outage, lighter, watts, 0)
+  plan_falls_from(:derated, :derated, plan_of(plan.sheet, plan.outage, final_watts), plan, 0)
 }
 
-proof fn plan_falls_from(
-  mild_mode: Mode,
-  harsh_mode: Mode,
-  sheet: Datasheet,
-  mild: Outage,
-  harsh: Outage,
-  mild_watts: F64,
-  harsh_watts: F64,
-  i: Int,
-) {
-  require is_real_plan(sheet, mild, mild_watts), is_real_plan(sheet, harsh, harsh_watts)
-  require is_harsher_outage(harsh, mild), harsh_watts >= mild_watts
-  require harsh_mode == mild_mode or harsh_mode == :derated
-  require is_sound_at(mild_mode, sheet, mild, i), is_sound_at(harsh_mode, sheet, harsh, i)
-  require start_of(harsh, i) == start_of(mild, i)
-  require left_before(harsh_mode, sheet, harsh, i) <= left_before(mild_mode, sheet, mild, i)
-  decreases mild.stages.size - i
+proof fn plan_falls_from(mild_mode: Mode, harsh_mode: Mode, mild: Plan, harsh: Plan, i: Int) {
+  require has_real_sizes(mild.sheet, mild.outage), has_real_sizes(harsh.sheet, harsh.outage)
+  require identical(harsh.sheet, mild.sheet), is_harsher_outage(harsh.outage, mild.outage)
+  require harsh.final_watts >= mild.final_watts, harsh_mode == mild_mode or harsh_mode == :derated
+  require is_sound_at(mild_mode, mild, i), is_sound_at(harsh_mode, harsh, i)
+  require start_of(harsh.outage, i) == start_of(mild.outage, i)
+  require left_before(harsh_mode, harsh, i) <= left_before(mild_mode, mild, i)
+  decreases mild.outage.stages.size - i
 
-  claim minutes_from(harsh_mode, sheet, harsh, harsh_watts, i)
-    <= minutes_from(mild_mode, sheet, mild, mild_watts, i)
+  claim minutes_from(harsh_mode, harsh, i) <= minutes_from(mild_mode, mild, i)
 
-  (mild_load, harsh_load) = (load_in(mild, mild_watts, i), load_in(harsh, harsh_watts, i))
-  (mild_full, harsh_full) = (
-    steady_minutes(mild_mode, sheet, mild, mild_load),
-    steady_minutes(harsh_mode, sheet, harsh, harsh_load),
-  )
-  (mild_left, harsh_left) =
-    (left_before(mild_mode, sheet, mild, i), left_before(harsh_mode, sheet, harsh, i))
-  steady_falls(mild_mode, harsh_mode, sheet, mild, harsh, mild_load, harsh_load)
+  (mild_start, harsh_start) = (start_of(mild.outage, i), start_of(harsh.outage, i))
+  (mild_full, harsh_full) = (full_in(mild_mode, mild, i), full_in(harsh_mode, harsh, i))
+  (mild_left, harsh_left) = (left_before(mild_mode, mild, i), left_before(harsh_mode, harsh, i))
+  (mild_now, harsh_now) = (at(mild.outage, load_in(mild, i)), at(harsh.outage, load_in(harsh, i)))
+  steady_falls(mild_mode, harsh_mode, mild.sheet, mild_now, harsh_now)
   product_falls(mild_full, mild_left, harsh_full, harsh_left)
 
-  if runs_out(mild_mode, sheet, mild, i) {
-    prove ending_index(harsh_mode, sheet, harsh, i) == i
-      and ending_index(mild_mode, sheet, mild, i) == i
-    sum_falls(start_of(mild, i), mild_left * mild_full, start_of(harsh, i), harsh_left * harsh_full)
-  } else if runs_out(harsh_mode, sheet, harsh, i) {
+  if runs_out(mild_mode, mild, i) {
+    prove ending_index(harsh_mode, harsh, i) == i and ending_index(mild_mode, mild, i) == i
+    sum_falls(mild_start, mild_left * mild_full, harsh_start, harsh_left * harsh_full)
+  } else if runs_out(harsh_mode, harsh, i) {
     // The harsh plan ends within this stage, and the mild one gets to the next.
-    prove ending_index(harsh_mode, sheet, harsh, i) == i
-    stage_is_carried(mild_mode, sheet, mild, mild_watts, i)
-    lasts_past_start(mild_mode, sheet, mild, mild_watts, i + 1)
-    sum_falls(
-      start_of(mild, i),
-      mild.stages[i].minutes,
-      start_of(harsh, i),
-      harsh_left * harsh_full,
-    )
+    prove ending_index(harsh_mode, harsh, i) == i
+    stage_is_carried(mild_mode, mild, i)
+    lasts_past_start(mild_mode, mild, i + 1)
+    sum_falls(mild_start, mild.outage.stages[i].minutes, harsh_start, harsh_left * harsh_full)
   } else {
-    stage_is_carried(mild_mode, sheet, mild, mild_watts, i)
-    stage_is_carried(harsh_mode, sheet, harsh, harsh_watts, i)
+    stage_is_carried(mild_mode, mild, i)
+    stage_is_carried(harsh_mode, harsh, i)
 
     // The two lengths are equal and aren't 0, so they're the very same float.
-    prove identical(harsh.stages[i].minutes, mild.stages[i].minutes)
-    left_falls(mild_left, harsh_left, mild_full, harsh_full, mild.stages[i].minutes)
-    plan_falls_from(mild_mode, harsh_mode, sheet, mild, harsh, mild_watts, harsh_watts, i + 1)
+    prove identical(harsh.outage.stages[i].minutes, mild.outage.stages[i].minutes)
+    left_falls(mild_left, harsh_left, mild_full, harsh_full, mild.outage.stages[i].minutes)
+    plan_falls_from(mild_mode, harsh_mode, mild, harsh, i + 1)
   }
 }

@@ -18,46 +18,36 @@ proof fn scaled_minutes_fall(mode: Mode, sheet: Datasheet, mild: Conditions, har
   )
 }
 
-proof fn steady_is_the_runtime(sheet: Datasheet, outage: Outage, watts: F64) {
-  require is_answerable(sheet, at(outage, watts))
+proof fn steady_is_the_runtime(sheet: Datasheet, now: Conditions) {
+  require is_answerable(sheet, now)
 
-  claim identical(
-    runtime(sheet, at(outage, watts)).minutes,
-    steady_minutes(:derated, sheet, outage, watts),
-  )
-  claim identical(
-    nameplate_runtime(sheet, at(outage, watts)).minutes,
-    steady_minutes(:nameplate, sheet, outage, watts),
-  )
+  claim identical(runtime(sheet, now).minutes, steady_minutes(:derated, sheet, now))
+  claim identical(nameplate_runtime(sheet, now).minutes, steady_minutes(:nameplate, sheet, now))
 }
 
 proof fn steady_falls(
   mild_mode: Mode,
   harsh_mode: Mode,
   sheet: Datasheet,
-  mild: Outage,
-  harsh: Outage,
-  lighter: F64,
-  heavier: F64,
+  mild: Conditions,
+  harsh: Conditions,
 ) {
-  require is_answerable(sheet, at(mild, lighter)), is_answerable(sheet, at(harsh, heavier))
-  require is_harsher(at(harsh, heavier), at(mild, lighter))
+  require is_answerable(sheet, mild), is_answerable(sheet, harsh), is_harsher(harsh, mild)
   require harsh_mode == mild_mode or harsh_mode == :derated
 
-  claim steady_minutes(harsh_mode, sheet, harsh, heavier)
-    <= steady_minutes(mild_mode, sheet, mild, lighter)
+  claim steady_minutes(harsh_mode, sheet, harsh) <= steady_minutes(mild_mode, sheet, mild)
 
-  scaled_minutes_fall(mild_mode, sheet, at(mild, lighter), at(harsh, heavier))
+  scaled_minutes_fall(mild_mode, sheet, mild, harsh)
   if harsh_mode != mild_mode {
-    derated_is_never_above_nameplate(sheet, at(harsh, heavier))
-    steady_is_the_runtime(sheet, harsh, heavier)
+    derated_is_never_above_nameplate(sheet, harsh)
+    steady_is_the_runtime(sheet, harsh)
   }
 }
 
-proof fn steady_is_bounded(mode: Mode, sheet: Datasheet, outage: Outage, watts: F64) {
-  require is_answerable(sheet, at(outage, watts))
+proof fn steady_is_bounded(mode: Mode, sheet: Datasheet, now: Conditions) {
+  require is_answerable(sheet, now)
 
-  claim steady_minutes(mode, sheet, outage, watts) <= sheet.rows[0].minutes
+  claim steady_minutes(mode, sheet, now) <= sheet.rows[0].minutes
 
-  share_never_adds(minutes_at(sheet, watts), share_in(mode, at(outage, watts)))
+  share_never_adds(minutes_at(sheet, now.watts), share_in(mode, now))
 }

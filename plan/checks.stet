@@ -6,7 +6,11 @@ part of autonomy
 //
 // What the helpers below take for granted is in this type and in Ending. Their guards are proved
 // again when a site adds a package that calls this one, and a `proved require` isn't assumed there.
-type Plan { sheet: read Datasheet, outage: read Outage, final_watts: F64 }
+internal type Plan {
+  internal readonly sheet: read Datasheet,
+  internal readonly outage: read Outage,
+  internal readonly final_watts: F64,
+}
   claim is_good_plan(@sheet, @outage, @final_watts)
 
 // The final stage comes after the timed ones.

@@ -4,22 +4,21 @@ part of autonomy
 
 // The stage in which the string runs out, as it begins. The final load has no bearing on this.
 type Ending { mode: Mode, plan: Plan, index: Size, start_minutes: F64, share_left: F64 }
-  claim @index == ending_index(@mode, @plan.sheet, @plan.outage, 0)
+  claim @index == ending_index(@mode, @plan, 0)
   claim identical(@start_minutes, start_of(@plan.outage, @index))
-  claim identical(@share_left, left_before(@mode, @plan.sheet, @plan.outage, @index))
+  claim identical(@share_left, left_before(@mode, @plan, @index))
 
 // Each step here rounds the same way as the runtimes move, so a harsher plan can't come out longer.
 // Rearranging the test or the sums, as by carrying minutes in place of a share, can lose that.
 fn find_ending(mode: Mode, plan: Plan) -> Ending {
   claim result.mode == mode and identical(result.plan, plan)
 
-  Plan { sheet, outage, .. } = plan
   var start_minutes = 0.0, share_left = 1.0
-  for index, stage in outage.stages {
+  for index, stage in plan.outage.stages {
     // The string reaches this stage, at the time and with the share that README.md's steps give.
-    invariant identical(start_minutes, start_of(outage, index))
-    invariant identical(share_left, left_before(mode, sheet, outage, index))
-    invariant ending_index(mode, sheet, outage, index) == ending_index(mode, sheet, outage, 0)
+    invariant identical(start_minutes, start_of(plan.outage, index))
+    invariant identical(share_left, left_before(mode, plan, index))
+    invariant ending_index(mode, plan, index) == ending_index(mode, plan, 0)
 
     full = full_minutes(mode, plan, index)
     if share_left * full <= stage.minutes {
@@ -30,19 +29,20 @@ fn find_ending(mode: Mode, plan: Plan) -> Ending {
     share_left -= stage.minutes / full
   }
 
-  Ending { mode, plan, index: outage.stages.size, start_minutes, share_left }
+  Ending { mode, plan, index: plan.outage.stages.size, start_minutes, share_left }
 }
 
 fn Ending.with_final_load(self, final_watts: F64) -> Ending {
   require stage_fault(@plan.sheet, final_watts, none, @plan.outage.stages.last()) is none
 
-  Ending { ..self, plan: Plan { ..@plan, final_watts } }
+  plan = Plan { ..@plan, final_watts }
+  proof same_ending_from(@mode, @plan, plan, 0)
+  proof same_share_left(@mode, @plan, plan, @index)
+  Ending { ..self, plan }
 }
 
 fn plan_answer(ending: Ending) -> PlanRuntime {
-  claim is_plan_answer(
-    ending.mode, result, ending.plan.sheet, ending.plan.outage, ending.plan.final_watts,
-  )
+  claim is_plan_answer(ending.mode, result, ending.plan)
 
   Ending { mode, plan, index, share_left, .. } = ending
   var shares = List.filled(plan.outage.stages.size + 1, 0.0)
@@ -55,19 +55,36 @@ fn plan_answer(ending: Ending) -> PlanRuntime {
 }
 
 fn plan_minutes(ending: Ending) -> F64 {
-  spec plan = ending.plan
-
-  claim identical(result, stated_minutes(ending.mode, plan.sheet, plan.outage, plan.final_watts))
+  claim identical(result, stated_minutes(ending.mode, ending.plan))
 
   ending.start_minutes + ending.share_left * full_minutes(ending.mode, ending.plan, ending.index)
 }
 
 // How long a full string would carry the load of the stage at an index.
 fn full_minutes(mode: Mode, plan: Plan, index: Size) -> F64 {
-  spec watts = load_in(plan.outage, plan.final_watts, index)
-
-  claim identical(result, steady_minutes(mode, plan.sheet, plan.outage, watts))
+  claim identical(result, full_in(mode, plan, index))
 
   answer = runtime_in(mode, plan.sheet, plan.conditions_in(index)) catch _ { never }
   answer.minutes
+}
+
+// These two show that the final load has no bearing on where the string runs out.
+proof fn same_ending_from(mode: Mode, plan: Plan, other: Plan, from: Int) {
+  require identical(plan.sheet, other.sheet), identical(plan.outage, other.outage)
+  decreases plan.outage.stages.size - from
+
+  claim ending_index(mode, plan, from) == ending_index(mode, other, from)
+
+  if 0 <= from < plan.outage.stages.size {
+    same_share_left(mode, plan, other, from)
+    same_ending_from(mode, plan, other, from + 1)
+  }
+}
+
+proof fn same_share_left(mode: Mode, plan: Plan, other: Plan, i: Int) {
+  require identical(plan.sheet, other.sheet), identical(plan.outage, other.outage)
+
+  claim identical(left_before(mode, plan, i), left_before(mode, other, i))
+
+  if i > 0 { same_share_left(mode, plan, other, i - 1) }
 }

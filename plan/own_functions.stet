@@ -4,24 +4,18 @@ part of autonomy
 
 // Asks about every stage, even one that the string never reaches. The first answer sets the mode.
 fn agreed_mode(steady: Steady, plan: Plan) -> Mode fails PlanError {
-  spec sheet = plan.sheet
-  spec outage = plan.outage
-  spec final_watts = plan.final_watts
-
-  claim succeeds == agrees_throughout(steady, sheet, outage, final_watts)
-  claim if fails PlanError(reason) {
-    is_first_disagreement(reason, steady, sheet, outage, final_watts)
-  }
+  claim succeeds == agrees_throughout(steady, plan)
+  claim if fails PlanError(reason) { is_first_disagreement(reason, steady, plan) }
 
   claim if succeeds {
-    steady(sheet, at(outage, final_watts)) returns last and last.mode == result
+    steady(plan.sheet, at(plan.outage, plan.final_watts)) returns last and last.mode == result
   }
 
   var mode = Mode.derated
   for i in 0..plan.outage.stages.size + 1 {
-    invariant every j in 0..i { agrees_at(steady, sheet, outage, final_watts, j) }
+    invariant every j in 0..i { agrees_at(steady, plan, j) }
     invariant i == 0
-      or (steady(sheet, at(outage, load_in(outage, final_watts, 0))) returns first
+      or (steady(plan.sheet, at(plan.outage, load_in(plan, 0))) returns first
         and first.mode == mode)
 
     given = steady(plan.sheet, plan.conditions_in(i)) catch reason {
@@ -34,7 +28,7 @@ fn agreed_mode(steady: Steady, plan: Plan) -> Mode fails PlanError {
     }
   }
 
-  prove agrees_at(steady, sheet, outage, final_watts, outage.stages.size)
+  prove agrees_at(steady, plan, plan.outage.stages.size)
   mode
 }
 

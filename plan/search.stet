@@ -7,11 +7,10 @@ part of autonomy
 fn heaviest_lasting(ending: Ending, target: F64) -> F64? {
   require ending.mode == :derated
 
-  spec sheet = ending.plan.sheet
-  spec outage = ending.plan.outage
-
-  claim if result is some(watts) { is_on_the_edge(watts, sheet, outage, target) }
-  claim if result is none { not lasts(sheet, outage, sheet.rows[0].watts, target) }
+  claim if result is some(final_watts) { is_on_the_edge(ending.plan, final_watts, target) }
+  claim if result is none {
+    not can_keep(ending.plan, ending.plan.sheet.rows[0].watts, target)
+  }
 
   lightest = ending.plan.sheet.lightest_watts()
   heaviest = ending.plan.outage.stages.last()?.watts else ending.plan.sheet.heaviest_watts()
@@ -24,8 +23,8 @@ fn heaviest_lasting(ending: Ending, target: F64) -> F64? {
     invariant lightest.bits() <= lasting <= too_heavy <= heaviest.bits()
 
     // The edge between lasting and falling short is always between the two.
-    invariant lasts(sheet, outage, F64.from_bits(lasting), target)
-    invariant not lasts(sheet, outage, F64.from_bits(too_heavy), target)
+    invariant can_keep(ending.plan, F64.from_bits(lasting), target)
+    invariant not can_keep(ending.plan, F64.from_bits(too_heavy), target)
 
     middle = lasting + (too_heavy - lasting) / 2
     if plan_minutes(ending.with_final_load(F64.from_bits(middle))) >= target {

@@ -1,4 +1,5 @@
-// What the claims about which plans are refused, and why, mean.
+// What the claims about which plans are refused, and why, mean. These take a caller's arguments
+// as they came, since only good ones make a Plan.
 
 part of autonomy
 
@@ -14,8 +15,9 @@ pub spec fn is_plannable(sheet: Datasheet, outage: Outage) -> Bool {
 }
 
 // Whether a final load may follow some timed stages.
-pub spec fn is_allowed_load(sheet: Datasheet, stages: [Stage], watts: F64) -> Bool {
-  is_in_table(sheet, watts) and (stages.size == 0 or watts <= stages[stages.size - 1].watts)
+pub spec fn is_allowed_load(sheet: Datasheet, stages: [Stage], final_watts: F64) -> Bool {
+  is_in_table(sheet, final_watts)
+    and (stages.size == 0 or final_watts <= stages[stages.size - 1].watts)
 }
 
 spec fn are_good_stages(sheet: Datasheet, stages: [Stage]) -> Bool {
@@ -30,7 +32,7 @@ spec fn is_good_stage(sheet: Datasheet, stages: [Stage], i: Int) -> Bool {
 }
 
 // This goes for a stage and for a target alike.
-spec fn is_valid_length(minutes: F64) -> Bool { 0.0 < minutes < F64.infinity() }
+internal spec fn is_valid_length(minutes: F64) -> Bool { 0.0 < minutes < F64.infinity() }
 
 // Whether a refusal gives the first thing that's wrong. The final load comes after the timed
 // stages, and before the temperature.
@@ -38,13 +40,17 @@ internal spec fn is_first_plan_fault(
   reason: PlanError,
   sheet: Datasheet,
   outage: Outage,
-  watts: F64,
+  final_watts: F64,
 ) -> Bool {
   stages = outage.stages
-  if are_good_stages(sheet, stages) and not is_allowed_load(sheet, stages, watts) {
+  if are_good_stages(sheet, stages) and not is_allowed_load(sheet, stages, final_watts) {
     reason is :bad_stage(number, fault)
       and number == stages.size + 1
-      and if is_in_table(sheet, watts) { fault is :load_rising } else { quotes_range(fault, sheet) }
+      and if is_in_table(sheet, final_watts) {
+        fault is :load_rising
+      } else {
+        quotes_range(fault, sheet)
+      }
   } else {
     reason is not :invalid_target and is_first_outage_fault(reason, sheet, outage)
   }

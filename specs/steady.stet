@@ -46,13 +46,13 @@ spec fn is_answer(answer: Runtime, sheet: Datasheet, conditions: Conditions, mod
 }
 
 // The minutes that `runtime` or `nameplate_runtime` gives.
-internal spec fn steady_minutes(mode: Mode, sheet: Datasheet, outage: Outage, watts: F64) -> F64 {
+internal spec fn steady_minutes(mode: Mode, sheet: Datasheet, conditions: Conditions) -> F64 {
   opaque
 
   claim 0.0 <= result < F64.infinity()
 
-  if not is_answerable(sheet, at(outage, watts)) { return 0.0 }
-  datasheet.minutes_at(sheet, watts) * share_in(mode, at(outage, watts))
+  if not is_answerable(sheet, conditions) { return 0.0 }
+  datasheet.minutes_at(sheet, conditions.watts) * share_in(mode, conditions)
 }
 
 // The share of the table's figures that's left after all of a mode's deratings.
