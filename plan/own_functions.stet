@@ -11,25 +11,28 @@ fn agreed_mode(steady: Steady, plan: Plan) -> Mode fails PlanError {
     steady(plan.sheet, at(plan.outage, plan.final_watts)) returns last and last.mode == result
   }
 
-  var mode = Mode.derated
-  for i in 0..plan.outage.stages.size + 1 {
+  mode = given_mode(steady, plan, 0)
+  for i in 1..plan.outage.stages.size + 1 {
     invariant every j in 0..i { agrees_at(steady, plan, j) }
-    invariant i == 0
-      or (steady(plan.sheet, at(plan.outage, load_in(plan, 0))) returns first
-        and first.mode == mode)
 
-    given = steady(plan.sheet, plan.conditions_in(i)) catch reason {
-      fail as_plan_error(reason, i + 1)
-    }
-
-    if i == 0 { mode = given.mode }
-    if given.mode != mode or given.minutes != full_minutes(mode, plan, i) {
-      fail :bad_stage(i + 1, :runtime_differs)
-    }
+    if given_mode(steady, plan, i) != mode { fail :bad_stage(i + 1, :runtime_differs) }
   }
 
   prove agrees_at(steady, plan, plan.outage.stages.size)
   mode
+}
+
+// Asks about one stage, and returns the answer's mode if its minutes are the library's own there.
+fn given_mode(steady: Steady, plan: Plan, index: Size) -> Mode fails PlanError {
+  given = steady(plan.sheet, plan.conditions_in(index)) catch reason {
+    fail as_plan_error(reason, index + 1)
+  }
+
+  if given.minutes != full_minutes(given.mode, plan, index) {
+    fail :bad_stage(index + 1, :runtime_differs)
+  }
+
+  given.mode
 }
 
 fn as_plan_error(reason: ConditionsError, stage_number: Int) -> PlanError {
