@@ -10,8 +10,9 @@ import ./model/derating
 part plan, plan/checks, plan/own_functions, plan/ending, plan/search
 part specs/steady, specs/refusals, specs/own_functions, specs/answers
 
-// Only this type is an alias. A site can't pass a private module's type on to another language, and
-// that module has to stay private, since it reads underated runtimes.
+// Datasheet is declared in a private module, because the code beside it reads underated runtimes.
+// This alias lets callers name it. Declare any other public type in this module itself, or a site
+// won't be able to pass it on to another language.
 pub type Datasheet = datasheet.Datasheet
 
 // A ban names only `nameplate_runtime`, so nothing that's public may give an underated figure to a

@@ -105,24 +105,26 @@ pub fn plan_runtime_like(
 // load is inside the table, and no heavier than the last timed stage's.
 pub fn load_to_keep(sheet: Datasheet, outage: Outage, target_minutes: F64) -> LoadToKeep
     fails PlanError {
-  spec lightest = plan_of(sheet, outage, sheet.rows[0].watts)
+  spec at_lightest = plan_of(sheet, outage, sheet.rows[0].watts)
 
   claim terminates
   claim succeeds == (is_plannable(sheet, outage) and is_valid_length(target_minutes))
   claim if fails PlanError(reason) { is_first_outage_fault(reason, sheet, outage) }
   claim if succeeds and result is :keep(final_watts, answer) {
-    is_on_the_edge(lightest, final_watts, target_minutes)
+    is_on_the_edge(at_lightest, final_watts, target_minutes)
       and is_plan_answer(:derated, answer, plan_of(sheet, outage, final_watts))
   }
 
   claim if succeeds and result is :falls_short(answer) {
-    not lasts(lightest, target_minutes) and is_plan_answer(:derated, answer, lightest)
+    not lasts(at_lightest, target_minutes) and is_plan_answer(:derated, answer, at_lightest)
   }
 
   check_timed_stages(sheet, outage.stages)
   check_temperature_and_age(outage)
   if not is_duration(target_minutes) { fail :invalid_target }
 
+  // The search needs a plan to start from. The lightest load is allowed after any stages, and its
+  // answer is the one to give if no load lasts.
   ending = find_ending(:derated, Plan { sheet, outage, final_watts: sheet.lightest_watts() })
   match heaviest_lasting(ending, target_minutes) {
     some(final_watts) => :keep(final_watts, plan_answer(ending.with_final_load(final_watts)))

@@ -4,8 +4,9 @@ part of autonomy
 
 // A plan that has passed its checks against a table.
 //
-// What the helpers below take for granted is in this type and in Ending. Their guards are proved
-// again when a site adds a package that calls this one, and a `proved require` isn't assumed there.
+// What the code in this folder takes for granted is claimed on this type and on Ending. Its guards
+// are proved again when a site adds a package that calls this one, and a `proved require` isn't
+// assumed there.
 internal type Plan {
   internal readonly sheet: read Datasheet,
   internal readonly outage: read Outage,

@@ -2,7 +2,8 @@
 
 part of autonomy
 
-// The stage in which the string runs out, as it begins. The final load has no bearing on this.
+// A plan, and the stage in which its string runs out: that stage's index, when it starts, and the
+// share that's left by then.
 type Ending { mode: Mode, plan: Plan, index: Size, start_minutes: F64, share_left: F64 }
   claim @index == ending_index(@mode, @plan, 0)
   claim identical(@start_minutes, start_of(@plan.outage, @index))
@@ -32,6 +33,8 @@ fn find_ending(mode: Mode, plan: Plan) -> Ending {
   Ending { mode, plan, index: plan.outage.stages.size, start_minutes, share_left }
 }
 
+// The string runs out in the same stage whatever the final load is, so a search can try another
+// load without going through the stages again.
 fn Ending.with_final_load(self, final_watts: F64) -> Ending {
   require stage_fault(@plan.sheet, final_watts, none, @plan.outage.stages.last()) is none
 
@@ -64,6 +67,7 @@ fn plan_minutes(ending: Ending) -> F64 {
 fn full_minutes(mode: Mode, plan: Plan, index: Size) -> F64 {
   claim identical(result, full_in(mode, plan, index))
 
+  // A Plan's loads, temperature and age have all been checked, so it's proved that this can't fail.
   answer = runtime_in(mode, plan.sheet, plan.conditions_in(index)) catch _ { never }
   answer.minutes
 }
