@@ -1,10 +1,29 @@
 #!/bin/sh
-# Tries README.md's example of which load to keep, since callers copy it.
+# Runs README.md's examples, and tries its way of rounding a load to keep, since callers copy them.
 . test/helpers.sh
 
 enter_site
 
-# The example's own lines, with any table, outage and target.
+# Takes a language and a number, and prints that block of README.md.
+block() {
+  awk -v fence="\`\`\`$1" -v wanted="$2" '
+    $0 == "```" { inside = 0 }
+    inside { print }
+    $0 == fence && ++seen == wanted { inside = 1 }
+  ' "$package/README.md"
+}
+
+for number in 1 2; do
+  block stet $number > src/main.stet
+  expect_output "$(block text $number)"
+done
+
+# The third example goes at the end of the second one's main.
+{ block stet 2 | sed '$d'; block stet 3 | sed 's/^/  /'; echo '}'; } > src/main.stet
+expect_output "$(block text 2; block text 3)"
+[ -z "$(block stet 4)" ] || { echo "README.md has an example that isn't run here"; exit 1; }
+
+# The second example's own lines, with any table, outage and target.
 cat > src/advice.stet <<END
 import facilities/autonomy { Datasheet, Outage }
 
