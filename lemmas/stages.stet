@@ -27,7 +27,6 @@ proof fn stage_is_carried(mode: Mode, plan: Plan, i: Int) {
   claim start_of(plan.outage, i + 1) >= start_of(plan.outage, i)
   claim ending_index(mode, plan, i + 1) == ending_index(mode, plan, i)
 
-  steady_is_bounded(mode, plan.sheet, at(plan.outage, load_in(plan, i)))
   share_never_adds(full, left_before(mode, plan, i))
   share_fits(left_before(mode, plan, i), full, length)
   sum_grows(start_of(plan.outage, i), length)

@@ -19,6 +19,8 @@ fn find_ending(mode: Mode, plan: Plan) -> Ending {
     // The string reaches this stage, at the time and with the share that README.md's steps give.
     invariant identical(start_minutes, start_of(plan.outage, index))
     invariant identical(share_left, left_before(mode, plan, index))
+
+    // No earlier stage was the one where it runs out.
     invariant ending_index(mode, plan, index) == ending_index(mode, plan, 0)
 
     full = full_minutes(mode, plan, index)
@@ -38,10 +40,7 @@ fn find_ending(mode: Mode, plan: Plan) -> Ending {
 fn Ending.with_final_load(self, final_watts: F64) -> Ending {
   require stage_fault(@plan.sheet, final_watts, none, @plan.outage.stages.last()) is none
 
-  plan = Plan { ..@plan, final_watts }
-  proof same_ending_from(@mode, @plan, plan, 0)
-  proof same_share_left(@mode, @plan, plan, @index)
-  Ending { ..self, plan }
+  Ending { ..self, plan: Plan { ..@plan, final_watts } }
 }
 
 fn plan_answer(ending: Ending) -> PlanRuntime {
@@ -70,25 +69,4 @@ fn full_minutes(mode: Mode, plan: Plan, index: Size) -> F64 {
   // A Plan's loads, temperature and age have all been checked, so it's proved that this can't fail.
   answer = runtime_in(mode, plan.sheet, plan.conditions_in(index)) catch _ { never }
   answer.minutes
-}
-
-// These two show that the final load has no bearing on where the string runs out.
-proof fn same_ending_from(mode: Mode, plan: Plan, other: Plan, from: Int) {
-  require identical(plan.sheet, other.sheet), identical(plan.outage, other.outage)
-  decreases plan.outage.stages.size - from
-
-  claim ending_index(mode, plan, from) == ending_index(mode, other, from)
-
-  if 0 <= from < plan.outage.stages.size {
-    same_share_left(mode, plan, other, from)
-    same_ending_from(mode, plan, other, from + 1)
-  }
-}
-
-proof fn same_share_left(mode: Mode, plan: Plan, other: Plan, i: Int) {
-  require identical(plan.sheet, other.sheet), identical(plan.outage, other.outage)
-
-  claim identical(left_before(mode, plan, i), left_before(mode, other, i))
-
-  if i > 0 { same_share_left(mode, plan, other, i - 1) }
 }
